@@ -1,0 +1,15 @@
+# Notes
+
+## Open questions for the owner
+- **Should a rider keep the same stand-in when the driver changes?** Here they get another. Keeping it would make one number lead to a second person with no cooling period between, so a rider who rang the first driver back would reach the second. Dispatch has to show the new number to both parties.
+- **May the same rider and driver share a stand-in across two trips?** Here they may not. The spec says both "using with someone else" and "isn't reused for the same caller", and the stricter reading meets both.
+- **What if no number is free for a new driver?** Here the change is still made, so that the replaced driver is cut off. The grant then has no number until dispatch sends the change again and one is free.
+- **How long are the periods?** The spec gives none, so they're settings, and README.md has the defaults.
+
+## Rules that must always hold
+1. When I call a stand-in I reach at most one person, and if they call it back they reach me.
+2. A stand-in that I've used isn't lent to me for another conversation until its cooling period ends, even when the pool runs out.
+3. The other party is never shown my real number.
+4. Only my trip's current driver or rider can reach me, and only while its grant is open.
+5. While my grant is open its number works, whatever happens on other trips, and even after a crash.
+6. I'm only left without a number when none in the pool is free for both of us.
