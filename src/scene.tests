@@ -1,0 +1,26 @@
+// What the scenes share. A scene runs the real server on a simulated network, disk and clock.
+import json
+import server/scenarios { Reply, TestClient, as_user }
+
+pub const ann = "+14155550101"  // Ann and Bea are riders.
+pub const bea = "+14155550102"
+pub const dan = "+14155550201"  // Dan and Eli are drivers.
+pub const eli = "+14155550202"
+
+pub const dispatch_token = "dispatch-token-for-tests"
+
+pub const usual_settings: List<Text> = ["DISPATCH_TOKENS=dispatch:{dispatch_token}"]
+
+pub fn bearer(name: Str, token: Str) -> TestClient {
+  as_user(name).with_header("authorization", "Bearer {token}")
+}
+
+pub fn dispatcher() -> TestClient { bearer("dispatch", dispatch_token) }
+
+pub fn parties(rider: Str, driver: Str) -> Text {
+  json.object().put("rider", rider).put("driver", driver).finish()
+}
+
+pub fn ask(trip: Str, rider: Str, driver: Str) -> Reply {
+  dispatcher().put("/grants/{trip}", parties(rider, driver))
+}
