@@ -9,6 +9,7 @@ import server/http
 import server/saved_state
 import ./callers { Tokens }
 import ./dispatch
+import ./policy { Policy }
 import ./state { database }
 
 fn add_routes(edit router: http.Router<Text>) {
@@ -22,21 +23,24 @@ fn main() {
   host = settings.host("HOST") else "127.0.0.1"
   port = settings.port("PORT") else 8080
   tokens = Tokens.from_settings()
+  policy = Policy.from_settings()
   http_config = http.Config { max_body: 65_536 }
 
   // Check the settings first, since opening the data may upgrade it, and that can't be undone.
   http_config.validate(host)
   with saved_state.Store = database.open() {
     cores.each(config.core_count(port), _ => {
-      http.serve(
-        host,
-        port,
-        http_config,
-        request => tokens.sign_in(request),
-        http.coded_errors,
-        add_routes,
-        store: database.upkeep(),
-      )
+      with settings.Given = settings.give(policy) {
+        http.serve(
+          host,
+          port,
+          http_config,
+          request => tokens.sign_in(request),
+          http.coded_errors,
+          add_routes,
+          store: database.upkeep(),
+        )
+      }
     })
   }
 }

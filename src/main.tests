@@ -1,5 +1,6 @@
+import tasks
 import server/scenarios { anonymous, kill, start }
-import ./scene { ann, ask, bea, bearer, dan, eli, parties, usual_settings }
+import ./scene { ann, ask, bea, bearer, dan, eli, granted, parties, red, refusal, usual_settings }
 
 with scenarios
 
@@ -7,10 +8,11 @@ fn with_server(steps: fn()) { scenarios.run(main, settings: usual_settings, step
 
 test "a trip has one grant, even after a crash" {
   with_server(() => {
-    expect ask("t1", ann, dan).status() == 201
+    stand_in = granted("t1", ann, dan)
     kill()
     start([])
-    expect ask("t1", ann, dan).status() == 200
+    again = ask("t1", ann, dan)
+    expect again.status() == 200 and again.text_at("stand_in") == stand_in
     expect ask("t1", bea, dan).status() == 409
     expect ask("t1", ann, eli).status() == 409
   })
@@ -18,7 +20,9 @@ test "a trip has one grant, even after a crash" {
 
 test "a grant needs two different, well-formed numbers" {
   with_server(() => {
-    expect ask("t1", ann, ann).status() == 422
+    expect refusal(ask("t1", ann, ann)) == "422 same_person"
+    expect refusal(ask("t1", ann, red)) == "422 party_is_stand_in"
+    expect refusal(ask("t1", red, dan)) == "422 party_is_stand_in"
     misspelled = ask("t1", "415 555 0101", dan)
     expect misspelled.status() == 400 and not misspelled.contains("0101")
   })
@@ -29,5 +33,25 @@ test "a stranger can't ask for a grant" {
     for client in [anonymous(), bearer("stranger", "a-token-that-nobody-issued")] {
       expect client.put("/grants/t1", parties(ann, dan)).status() == 401
     }
+  })
+}
+
+test "a pool that has run out for one person still serves the others" {
+  with_server(() => {
+    expect granted("t1", ann, dan) != granted("t2", ann, dan)
+    expect refusal(ask("t3", bea, dan)) == "409 no_number_free"
+    expect refusal(ask("t3", ann, eli)) == "409 no_number_free"
+    expect refusal(ask("t3", dan, eli)) == "409 no_number_free"  // Dan is the rider here.
+    expect granted("t3", bea, eli) != granted("t4", bea, eli)
+  })
+}
+
+test "when three trips race for a driver's two numbers, each number goes to one" {
+  with_server(() => {
+    riders = [ann, bea, eli]
+    replies = simulate(only: [], () => tasks.map_index(3, i => ask("t{i}", riders[i], dan)))
+    expect replies.map(reply => reply.status()).sorted() == [201, 201, 409]
+    won = replies.filter(reply => reply.status() == 201)
+    expect won[0].text_at("stand_in") != won[1].text_at("stand_in")
   })
 }

@@ -20,3 +20,9 @@ pub RealNumber is format.Confidential, store.Row
 pub fn RealNumber.parse(text: Str) -> RealNumber? {
   if is_phone_number(text) { RealNumber { text } } else { none }
 }
+
+pub fn RealNumber.is_same_as(self, stand_in: StandIn) -> Bool { @text == stand_in }
+
+// The store's key for this caller and a stand-in. It's the only way to get a real number's text, so
+// package.stet lets only src/state call it.
+pub fn RealNumber.key_with(self, stand_in: StandIn) -> (Text, Text) { (@text, stand_in) }

@@ -7,9 +7,15 @@ pub const bea = "+14155550102"
 pub const dan = "+14155550201"  // Dan and Eli are drivers.
 pub const eli = "+14155550202"
 
+pub const red = "+14155550901"  // These two are the pool.
+pub const blue = "+14155550902"
+
 pub const dispatch_token = "dispatch-token-for-tests"
 
-pub const usual_settings: List<Text> = ["DISPATCH_TOKENS=dispatch:{dispatch_token}"]
+pub const usual_settings: List<Text> = [
+  "DISPATCH_TOKENS=dispatch:{dispatch_token}",
+  "POOL={red},{blue}",
+]
 
 pub fn bearer(name: Str, token: Str) -> TestClient {
   as_user(name).with_header("authorization", "Bearer {token}")
@@ -24,3 +30,13 @@ pub fn parties(rider: Str, driver: Str) -> Text {
 pub fn ask(trip: Str, rider: Str, driver: Str) -> Reply {
   dispatcher().put("/grants/{trip}", parties(rider, driver))
 }
+
+// Opens a grant, and returns its stand-in.
+pub fn granted(trip: Str, rider: Str, driver: Str) -> Text {
+  reply = ask(trip, rider, driver)
+  expect reply.status() == 201
+  reply.text_at("stand_in")
+}
+
+// A refusal's status and code, as in "409 no_number_free".
+pub fn refusal(reply: Reply) -> Text { "{reply.status()} {reply.text_at("error")}" }

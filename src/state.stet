@@ -2,18 +2,29 @@
 import server/saved_state { Tx }
 import server/store
 import ./grant { Grant }
+import ./lease { Lease }
+import ./numbers { RealNumber, StandIn }
 
 pub type State {
-  pub grants: store.Table<Text, Grant> = store.Table(),  // by trip
+  pub grants: store.Table<Text, Grant> = store.Table(),      // by trip
+  leases: store.Table<(Text, Text), Lease> = store.Table(),  // by caller and stand-in
 }
 
 pub State is store.Tables
 
 pub const database = saved_state.Database<State>.new()
 
+pub fn State.lease(self, caller: RealNumber, stand_in: StandIn) -> Lease? {
+  @leases.get(caller.key_with(stand_in))
+}
+
+pub fn State.put_lease(edit self, caller: RealNumber, stand_in: StandIn, take held: Lease) {
+  @leases.put(caller.key_with(stand_in), held)
+}
+
 pub State is saved_state.Stored {
   fn rules(before: State, after: State, edit tx: Tx) {
-    State { grants } = after
+    State { grants, leases } = after
 
     same_rider = grants.all_changes(before.grants, (_, old_grant, new_grant) => {
       was = old_grant else return true
@@ -21,5 +32,12 @@ pub State is saved_state.Stored {
     })
 
     tx.guard_rule("a grant stays with its rider", same_rider)
+
+    none_taken = leases.all_changes(before.leases, (_, old_lease, new_lease) => {
+      was = old_lease else return true
+      new_lease is some(held) and held.is_for(was.trip, was.callee)
+    })
+
+    tx.guard_rule("a lease stays with its conversation", none_taken)
   }
 }

@@ -1,0 +1,30 @@
+// The operator's choices, which are read once at the start.
+import settings
+import ./numbers { StandIn }
+
+pub data Policy { pool: List<StandIn> }
+
+pub fn Policy.from_settings() -> Policy { Policy { pool: pool_from_settings() } }
+
+fn pool_from_settings() -> List<StandIn> {
+  var pool = List<StandIn>()
+  for item in settings.list("POOL") else [] {
+    stand_in =
+      StandIn.of(item) else fail settings.invalid("POOL", "each number must look like +14155550123")
+    if pool.has(stand_in) { fail settings.invalid("POOL", "a number is listed twice") }
+    pool.push(stand_in)
+  }
+
+  if pool.is_empty() {
+    fail settings.invalid("POOL", "list the stand-in numbers, with commas between")
+  }
+
+  pool
+}
+
+// Numbers are tried in the pool's order. Starting each search at a random place spreads the calls
+// over the pool, and makes it rare to get a number back the moment that it has cooled.
+pub fn Policy.with_pool_rotated(self) -> Policy {
+  first = Random.below(@pool.size)
+  Policy { ..self, pool: @pool[first..] + @pool[..first] }
+}
