@@ -5,16 +5,26 @@ import server/config
 import server/http { SignedIn }
 import server/verbs
 
+// Neither role includes the other.
 const dispatch_role = 1
+const phone_role = 2
 
-pub type Tokens { dispatch: config.Tokens }
+pub type Tokens { dispatch: config.Tokens, phone: config.Tokens }
 
 pub fn Tokens.from_settings() -> Tokens {
-  Tokens { dispatch: config.tokens_from_env("DISPATCH_TOKENS") }
+  Tokens {
+    dispatch: config.tokens_from_env("DISPATCH_TOKENS"),
+    phone: config.tokens_from_env("PHONE_TOKENS"),
+  }
 }
 
+// A token that's in both lists counts as dispatch's, so it can't be used to learn a real number.
 pub fn Tokens.sign_in(self, request: http.SignInRequest) -> auth.SignIn<Text> {
-  auth.by_proof(auth.verify_token(request.bearer(), @dispatch), dispatch_role)
+  if auth.verify_token(request.bearer(), @dispatch) is some(proof) {
+    return auth.by_proof(proof, dispatch_role)
+  }
+
+  auth.by_proof(auth.verify_token(request.bearer(), @phone), phone_role)
 }
 
 pub check Dispatch { pub caller: SignedIn<Text> }
@@ -24,5 +34,15 @@ pub Dispatch is verbs.Caller<Text> {
   fn admit(take by: SignedIn<Text>, _given: (), edit _tx: verbs.NoDatabase) -> Dispatch {
     if by.role != dispatch_role { fail error.forbidden() }
     Dispatch { caller: by }
+  }
+}
+
+pub check PhoneSystem { caller: SignedIn<Text> }
+
+pub PhoneSystem is verbs.Caller<Text> {
+  checks = ["phone_system"]
+  fn admit(take by: SignedIn<Text>, _given: (), edit _tx: verbs.NoDatabase) -> PhoneSystem {
+    if by.role != phone_role { fail error.forbidden() }
+    PhoneSystem { caller: by }
   }
 }

@@ -7,6 +7,11 @@ import ./state { State }
 
 pub type Refusal = same_person | party_is_stand_in | grant_exists | no_number_free
 
+// Returns who a call leads to.
+pub fn callee(state: State, caller: RealNumber, stand_in: StandIn) -> RealNumber? {
+  state.lease(caller, stand_in)?.callee
+}
+
 // Asking again for the same people changes nothing, so that dispatch can retry.
 pub fn open_grant(
   edit state: State,

@@ -8,12 +8,14 @@ import server/config
 import server/http
 import server/saved_state
 import ./callers { Tokens }
+import ./calls
 import ./dispatch
 import ./policy { Policy }
 import ./state { database }
 
 fn add_routes(edit router: http.Router<Text>) {
   dispatch.add_routes(edit router)
+  calls.add_routes(edit router)
   router.health("/healthz", () => true)
 }
 

@@ -1,6 +1,9 @@
 import tasks
 import server/scenarios { anonymous, kill, start }
-import ./scene { ann, ask, bea, bearer, dan, eli, granted, parties, red, refusal, usual_settings }
+import ./scene {
+  ann, are_connected, blue, dial, dispatch_token, dispatcher, phone_system, reached, ask, bea,
+  bearer, dan, eli, granted, parties, red, refusal, usual_settings,
+}
 
 with scenarios
 
@@ -28,11 +31,27 @@ test "a grant needs two different, well-formed numbers" {
   })
 }
 
-test "a stranger can't ask for a grant" {
+test "a stranger can't ask for a grant, or where a call goes" {
   with_server(() => {
     for client in [anonymous(), bearer("stranger", "a-token-that-nobody-issued")] {
       expect client.put("/grants/t1", parties(ann, dan)).status() == 401
+      expect dial(client, ann, red).status() == 401
     }
+  })
+}
+
+test "the phone system can't use dispatch's routes" {
+  with_server(() => {
+    expect phone_system().put("/grants/t1", parties(ann, dan)).status() == 403
+  })
+}
+
+test "dispatch can't ask where a call goes, even if its token is in both lists" {
+  with_server(() => {
+    stand_in = granted("t1", ann, dan)
+    expect dial(dispatcher(), ann, stand_in).status() == 403
+    start(["PHONE_TOKENS=phones:{dispatch_token}"])
+    expect dial(dispatcher(), ann, stand_in).status() == 403
   })
 }
 
@@ -53,5 +72,26 @@ test "when three trips race for a driver's two numbers, each number goes to one"
     expect replies.map(reply => reply.status()).sorted() == [201, 201, 409]
     won = replies.filter(reply => reply.status() == 201)
     expect won[0].text_at("stand_in") != won[1].text_at("stand_in")
+  })
+}
+
+test "one stand-in carries two conversations without crossing them" {
+  with_server(() => {
+    start(["POOL={red}"])
+    expect granted("t1", ann, dan) == red
+    expect reached(bea, red) is none and reached(ann, blue) is none
+    expect granted("t2", bea, eli) == red
+    expect are_connected(ann, dan, red) and are_connected(bea, eli, red)
+  })
+}
+
+test "a number that leaves the pool keeps its conversations, and gets no new ones" {
+  with_server(() => {
+    start(["POOL={red}"])
+    _ = granted("t1", ann, dan)
+    start(["POOL={blue}"])
+    expect are_connected(ann, dan, red)
+    expect granted("t2", bea, eli) == blue
+    expect refusal(ask("t3", bea, eli)) == "409 no_number_free"
   })
 }

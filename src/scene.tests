@@ -11,9 +11,11 @@ pub const red = "+14155550901"  // These two are the pool.
 pub const blue = "+14155550902"
 
 pub const dispatch_token = "dispatch-token-for-tests"
+pub const phone_token = "phone-system-token-for-tests"
 
 pub const usual_settings: List<Text> = [
   "DISPATCH_TOKENS=dispatch:{dispatch_token}",
+  "PHONE_TOKENS=phones:{phone_token}",
   "POOL={red},{blue}",
 ]
 
@@ -22,6 +24,8 @@ pub fn bearer(name: Str, token: Str) -> TestClient {
 }
 
 pub fn dispatcher() -> TestClient { bearer("dispatch", dispatch_token) }
+
+pub fn phone_system() -> TestClient { bearer("phones", phone_token) }
 
 pub fn parties(rider: Str, driver: Str) -> Text {
   json.object().put("rider", rider).put("driver", driver).finish()
@@ -40,3 +44,30 @@ pub fn granted(trip: Str, rider: Str, driver: Str) -> Text {
 
 // A refusal's status and code, as in "409 no_number_free".
 pub fn refusal(reply: Reply) -> Text { "{reply.status()} {reply.text_at("error")}" }
+
+pub fn dial(client: TestClient, caller: Str, stand_in: Str) -> Reply {
+  client.post(
+    "/calls/route",
+    json.object().put("caller", caller).put("stand_in", stand_in).finish(),
+  )
+}
+
+// Returns who the phone system is told to ring.
+pub fn reached(caller: Str, stand_in: Str) -> Text? {
+  reply = dial(phone_system(), caller, stand_in)
+  if reply.status() != 200 {
+    expect refusal(reply) == "404 no_route"
+    return none
+  }
+
+  expect reply.text_at("caller_id") == stand_in
+  reply.text_at("connect_to")
+}
+
+pub fn are_connected(rider: Str, driver: Str, stand_in: Str) -> Bool {
+  reached(rider, stand_in) == driver and reached(driver, stand_in) == rider
+}
+
+pub fn are_cut_off(rider: Str, driver: Str, stand_in: Str) -> Bool {
+  reached(rider, stand_in) is none and reached(driver, stand_in) is none
+}
