@@ -19,7 +19,8 @@ data Call is Json { caller: RealNumber, stand_in: StandIn }
 data Connection is Json { connect_to: RealNumber, caller_id: StandIn }
 
 fn route(_: PhoneSystem, request: Request, call: Call) -> Connection {
-  found = database.read(request, state => exchange.callee(state, call.caller, call.stand_in))
+  now = Clock.now()
+  found = database.read(request, state => exchange.callee(state, call.caller, call.stand_in, now))
   callee = found else fail error.new(404, "This call leads to nobody.", code: "no_route")
   Connection { connect_to: callee, caller_id: call.stand_in }
 }

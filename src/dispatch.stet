@@ -6,29 +6,52 @@ import server/http { Request, Response }
 import server/verbs { Verbs }
 import ./callers { Dispatch }
 import ./exchange { Refusal }
-import ./grant { TripId }
+import ./grant { TripId, View }
 import ./numbers { RealNumber }
 import ./policy { Policy }
 import ./state { database }
 
-pub fn add_routes(edit router: http.Router<Text>) { router.write("PUT /grants/:trip", open_grant) }
+pub fn add_routes(edit router: http.Router<Text>) {
+  router.write("PUT /grants/:trip", open_grant)
+  router.read("GET /grants/:trip", show_grant)
+  router.write("POST /grants/:trip/end", end_trip)
+}
 
 data Parties is Json { rider: RealNumber, driver: RealNumber }
 
 fn open_grant(by: Dispatch, request: Request, trip: TripId, parties: Parties) -> Response {
-  database.write(request, by.caller, (state, _) => {
+  policy = current_policy()
+  database.write(request, by.caller, (state, tx) => {
     status: u16 = if state.grants.has(trip) { 200 } else { 201 }
     grant = exchange.open_grant(
       edit state,
-      current_policy(),
+      policy,
       trip,
       parties.rider,
       parties.driver,
+      tx.now,
     ) catch refusal {
       fail refused(refusal)
     }
 
-    http.json_of(status, grant.view(trip))
+    http.json_of(status, grant.view(trip, tx.now))
+  })
+}
+
+fn show_grant(_: Dispatch, request: Request, trip: TripId) -> View {
+  grant = database.read(request, state => state.grants.get(trip)) else fail refused(:no_grant)
+  grant.view(trip, Clock.now())
+}
+
+fn end_trip(by: Dispatch, request: Request, trip: TripId) -> Response {
+  policy = current_policy()
+  database.write(request, by.caller, (state, tx) => {
+    tx.allow_when_full()  // A full store mustn't keep two people connected.
+    grant = exchange.end_trip(edit state, policy, trip, tx.now) catch refusal {
+      fail refused(refusal)
+    }
+
+    http.json_of(200, grant.view(trip, tx.now))
   })
 }
 
@@ -39,6 +62,7 @@ fn refused(refusal: Refusal) -> error.Error {
   match refusal {
     :same_person => error.new(422, "The rider and the driver have the same number.", code)
     :party_is_stand_in => error.new(422, "A party's number is one of the stand-ins.", code)
+    :no_grant => error.new(404, "This trip has no grant.", code)
     :no_number_free => error.conflict("No stand-in is free for both parties.", code)
     :grant_exists => error.conflict("This trip already has a grant, for other people.", code)
   }

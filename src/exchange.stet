@@ -1,15 +1,22 @@
 // What the service does to its data. Nothing here uses a port.
-import ./grant { Grant, TripId, hides }
+import ./grant { Ending, Grant, TripId, hides }
 import ./lease { Lease }
 import ./numbers { RealNumber, StandIn }
 import ./policy { Policy }
 import ./state { State }
 
-pub type Refusal = same_person | party_is_stand_in | grant_exists | no_number_free
+pub type Refusal = same_person | party_is_stand_in | grant_exists | no_grant | no_number_free
 
 // Returns who a call leads to.
-pub fn callee(state: State, caller: RealNumber, stand_in: StandIn) -> RealNumber? {
-  state.lease(caller, stand_in)?.callee
+pub fn callee(state: State, caller: RealNumber, stand_in: StandIn, now: Moment) -> RealNumber? {
+  held = try state.lease(caller, stand_in)
+  grant = try state.grants.get(held.trip)
+  if not grant.is_open(now) or grant.stand_in != stand_in { return none }
+  if grant.other_party(caller) != held.callee { return none }
+
+  // If the clock is set back, a grant can look open after the callee's lease has gone to another.
+  way_back = try state.lease(held.callee, stand_in)
+  if way_back.is_for(held.trip, caller) { held.callee } else { none }
 }
 
 // Asking again for the same people changes nothing, so that dispatch can retry.
@@ -19,6 +26,7 @@ pub fn open_grant(
   trip: TripId,
   rider: RealNumber,
   driver: RealNumber,
+  now: Moment,
 ) -> Grant {
   if state.grants.get(trip) is some(existing) {
     if existing.rider != rider or existing.driver != driver { fail Refusal.grant_exists }
@@ -26,8 +34,18 @@ pub fn open_grant(
   }
 
   var grant = grant_between(policy, rider, driver)
-  grant.stand_in = pick(state, policy.pool, trip, grant) else fail Refusal.no_number_free
-  save(edit state, trip, grant)
+  grant.stand_in = pick(state, policy.pool, trip, grant, now) else fail Refusal.no_number_free
+  save(edit state, policy, trip, grant)
+  grant
+}
+
+// Ending a trip again changes nothing, so a late retry can't prolong or shorten its grant.
+pub fn end_trip(edit state: State, policy: Policy, trip: TripId, now: Moment) -> Grant {
+  var grant = state.grants.get(trip) else fail Refusal.no_grant
+  if grant.ending is not none { return grant }
+
+  grant.ending = Ending { closes_at: now + policy.linger }
+  save(edit state, policy, trip, grant)
   grant
 }
 
@@ -43,24 +61,25 @@ fn grant_between(policy: Policy, rider: RealNumber, driver: RealNumber) -> Grant
   Grant { rider, driver }
 }
 
-fn pick(state: State, pool: [StandIn], trip: TripId, grant: Grant) -> StandIn? {
-  pool.first_where(stand_in => suits(state, trip, grant, stand_in))
+fn pick(state: State, pool: [StandIn], trip: TripId, grant: Grant, now: Moment) -> StandIn? {
+  pool.first_where(stand_in => suits(state, trip, grant, stand_in, now))
 }
 
-fn suits(state: State, trip: TripId, grant: Grant, stand_in: StandIn) -> Bool {
-  may_take(state.lease(grant.rider, stand_in), trip, grant.driver)
-    and may_take(state.lease(grant.driver, stand_in), trip, grant.rider)
+fn suits(state: State, trip: TripId, grant: Grant, stand_in: StandIn, now: Moment) -> Bool {
+  may_take(state.lease(grant.rider, stand_in), trip, grant.driver, now)
+    and may_take(state.lease(grant.driver, stand_in), trip, grant.rider, now)
 }
 
-fn may_take(current: Lease?, trip: TripId, callee: RealNumber) -> Bool {
+fn may_take(current: Lease?, trip: TripId, other: RealNumber, now: Moment) -> Bool {
   held = current else return true
-  held.is_for(trip, callee)
+  held.has_cooled(now) or held.is_for(trip, other)
 }
 
 // Saves a grant along with each party's lease on its stand-in.
-fn save(edit state: State, trip: TripId, grant: Grant) {
+fn save(edit state: State, policy: Policy, trip: TripId, grant: Grant) {
   state.grants.put(trip, grant)
   stand_in = grant.stand_in else return
-  state.put_lease(grant.rider, stand_in, Lease { trip, callee: grant.driver })
-  state.put_lease(grant.driver, stand_in, Lease { trip, callee: grant.rider })
+  free_at = grant.ending.map(ending => ending.closes_at + policy.cooling)
+  state.put_lease(grant.rider, stand_in, Lease { trip, callee: grant.driver, free_at })
+  state.put_lease(grant.driver, stand_in, Lease { trip, callee: grant.rider, free_at })
 }

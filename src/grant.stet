@@ -5,7 +5,15 @@ import ./numbers { RealNumber, StandIn }
 // Dispatch's own name for a trip.
 pub type TripId = Text where 1 <= it.size <= 200
 
-pub data Grant { rider: RealNumber, driver: RealNumber, stand_in: StandIn? = none }
+pub data Ending { closes_at: Moment }
+
+// `ending` is none until the trip ends.
+pub data Grant {
+  rider: RealNumber,
+  driver: RealNumber,
+  stand_in: StandIn? = none,
+  ending: Ending? = none,
+}
   where rider != driver
     and (if stand_in is some(number) { hides(number, rider, driver) } else { true })
 
@@ -14,8 +22,28 @@ pub fn hides(stand_in: StandIn, rider: RealNumber, driver: RealNumber) -> Bool {
   not rider.is_same_as(stand_in) and not driver.is_same_as(stand_in)
 }
 
+pub fn Grant.is_open(self, now: Moment) -> Bool {
+  ending = @ending else return true
+  now < ending.closes_at
+}
+
+pub fn Grant.other_party(self, caller: RealNumber) -> RealNumber? {
+  if caller == @rider { @driver } else if caller == @driver { @rider } else { none }
+}
+
+pub type Status = active | lingering | closed
+
+fn Grant.status(self, now: Moment) -> Status {
+  if not @is_open(now) { return :closed }
+  if @ending is none { :active } else { :lingering }
+}
+
 // All that dispatch is told of a grant, which it may pass on to either party.
-pub data View { trip: TripId, stand_in: StandIn? }
+pub data View { trip: TripId, status: Status, stand_in: StandIn?, closes_at: Moment? }
 pub View is Json { writes_null = true }
 
-pub fn Grant.view(self, trip: TripId) -> View { View { trip, stand_in: @stand_in } }
+// A closed grant doesn't show its stand-in, which may by now lead to someone else.
+pub fn Grant.view(self, trip: TripId, now: Moment) -> View {
+  stand_in = if @is_open(now) { @stand_in } else { none }
+  View { trip, status: @status(now), stand_in, closes_at: @ending?.closes_at }
+}

@@ -1,8 +1,8 @@
 import tasks
-import server/scenarios { anonymous, kill, start }
+import server/scenarios { anonymous, kill, move_clock, start }
 import ./scene {
-  ann, are_connected, blue, dial, dispatch_token, dispatcher, phone_system, reached, ask, bea,
-  bearer, dan, eli, granted, parties, red, refusal, usual_settings,
+  ann, are_connected, are_cut_off, end, show, blue, dial, dispatch_token, dispatcher, phone_system,
+  reached, ask, bea, bearer, dan, eli, granted, parties, red, refusal, usual_settings,
 }
 
 with scenarios
@@ -43,6 +43,8 @@ test "a stranger can't ask for a grant, or where a call goes" {
 test "the phone system can't use dispatch's routes" {
   with_server(() => {
     expect phone_system().put("/grants/t1", parties(ann, dan)).status() == 403
+    expect phone_system().get("/grants/t1").status() == 403
+    expect phone_system().post("/grants/t1/end", "").status() == 403
   })
 }
 
@@ -93,5 +95,58 @@ test "a number that leaves the pool keeps its conversations, and gets no new one
     expect are_connected(ann, dan, red)
     expect granted("t2", bea, eli) == blue
     expect refusal(ask("t3", bea, eli)) == "409 no_number_free"
+  })
+}
+
+test "a grant lingers for ten minutes after its trip, however often that's ended" {
+  with_server(() => {
+    stand_in = granted("t1", ann, dan)
+    expect show("t1").text_at("status") == "active"
+    ended = end("t1")
+    expect ended.text_at("status") == "lingering"
+
+    move_clock(9m)
+    expect are_connected(ann, dan, stand_in)
+    expect end("t1").body == ended.body
+
+    move_clock(1m)
+    expect are_cut_off(ann, dan, stand_in)
+    expect show("t1").text_at("status") == "closed" and show("t1").json_at("stand_in") == "null"
+  })
+}
+
+test "a number cools for a day for both parties, even when the pool has run out" {
+  with_server(() => {
+    start(["POOL={red}"])
+    _ = granted("t1", ann, dan)
+    _ = end("t1")
+    start(["COOLING=1s"])  // This applies to later endings alone.
+
+    move_clock(24h + 9m)
+    expect refusal(ask("t2", ann, eli)) == "409 no_number_free"
+    expect refusal(ask("t2", bea, dan)) == "409 no_number_free"
+    expect refusal(ask("t2", ann, dan)) == "409 no_number_free"
+
+    move_clock(1m)
+    expect granted("t2", ann, eli) == red
+    expect are_connected(ann, eli, red) and reached(dan, red) is none
+  })
+}
+
+test "setting the clock back doesn't cross two conversations" {
+  with_server(() => {
+    start(["POOL={red}"])
+    _ = granted("t1", ann, dan)
+    _ = end("t1")
+    move_clock(25h)
+    _ = granted("t2", ann, eli)
+    move_clock(-25h)
+    expect are_connected(ann, eli, red) and reached(dan, red) is none
+  })
+}
+
+test "a trip that has no grant isn't found" {
+  with_server(() => {
+    for reply in [show("t1"), end("t1")] { expect refusal(reply) == "404 no_grant" }
   })
 }

@@ -2,9 +2,21 @@
 import settings
 import ./numbers { StandIn }
 
-pub data Policy { pool: List<StandIn> }
+pub type Period = Duration where it >= 0s
 
-pub fn Policy.from_settings() -> Policy { Policy { pool: pool_from_settings() } }
+pub data Policy {
+  pool: List<StandIn>,
+  linger: Period,   // how long a grant stays open after its trip
+  cooling: Period,  // how long a number that has stopped working for a caller isn't lent to them
+}
+
+pub fn Policy.from_settings() -> Policy {
+  Policy {
+    pool: pool_from_settings(),
+    linger: settings.duration("LINGER") else 10m,
+    cooling: settings.duration("COOLING") else 24h,
+  }
+}
 
 fn pool_from_settings() -> List<StandIn> {
   var pool = List<StandIn>()

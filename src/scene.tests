@@ -71,3 +71,7 @@ pub fn are_connected(rider: Str, driver: Str, stand_in: Str) -> Bool {
 pub fn are_cut_off(rider: Str, driver: Str, stand_in: Str) -> Bool {
   reached(rider, stand_in) is none and reached(driver, stand_in) is none
 }
+
+pub fn show(trip: Str) -> Reply { dispatcher().get("/grants/{trip}") }
+
+pub fn end(trip: Str) -> Reply { dispatcher().post("/grants/{trip}/end", "") }
