@@ -14,6 +14,7 @@ import ./state { database }
 pub fn add_routes(edit router: http.Router<Text>) {
   router.write("PUT /grants/:trip", open_grant)
   router.read("GET /grants/:trip", show_grant)
+  router.write("PUT /grants/:trip/driver", change_driver)
   router.write("POST /grants/:trip/end", end_trip)
 }
 
@@ -43,6 +44,20 @@ fn show_grant(_: Dispatch, request: Request, trip: TripId) -> View {
   grant.view(trip, Clock.now())
 }
 
+data NewDriver is Json { driver: RealNumber }
+
+fn change_driver(by: Dispatch, request: Request, trip: TripId, new: NewDriver) -> Response {
+  policy = current_policy()
+  database.write(request, by.caller, (state, tx) => {
+    tx.allow_when_full()  // A full store mustn't keep the old driver connected.
+    grant = exchange.change_driver(edit state, policy, trip, new.driver, tx.now) catch refusal {
+      fail refused(refusal)
+    }
+
+    http.json_of(200, grant.view(trip, tx.now))
+  })
+}
+
 fn end_trip(by: Dispatch, request: Request, trip: TripId) -> Response {
   policy = current_policy()
   database.write(request, by.caller, (state, tx) => {
@@ -63,6 +78,7 @@ fn refused(refusal: Refusal) -> error.Error {
     :same_person => error.new(422, "The rider and the driver have the same number.", code)
     :party_is_stand_in => error.new(422, "A party's number is one of the stand-ins.", code)
     :no_grant => error.new(404, "This trip has no grant.", code)
+    :trip_ended => error.conflict("This trip has ended.", code)
     :no_number_free => error.conflict("No stand-in is free for both parties.", code)
     :grant_exists => error.conflict("This trip already has a grant, for other people.", code)
   }

@@ -5,7 +5,13 @@ import ./numbers { RealNumber, StandIn }
 import ./policy { Policy }
 import ./state { State }
 
-pub type Refusal = same_person | party_is_stand_in | grant_exists | no_grant | no_number_free
+pub type Refusal =
+  | same_person
+  | party_is_stand_in
+  | grant_exists
+  | no_grant
+  | no_number_free
+  | trip_ended
 
 // Returns who a call leads to.
 pub fn callee(state: State, caller: RealNumber, stand_in: StandIn, now: Moment) -> RealNumber? {
@@ -35,6 +41,27 @@ pub fn open_grant(
 
   var grant = grant_between(policy, rider, driver)
   grant.stand_in = pick(state, policy.pool, trip, grant, now) else fail Refusal.no_number_free
+  save(edit state, policy, trip, grant)
+  grant
+}
+
+// The old stand-in stops working and starts to cool, and the rider and the new driver get another.
+// If none is free the change is still made, since the old driver has to be cut off, and asking
+// again for the same driver looks for one again.
+pub fn change_driver(
+  edit state: State,
+  policy: Policy,
+  trip: TripId,
+  driver: RealNumber,
+  now: Moment,
+) -> Grant {
+  current = state.grants.get(trip) else fail Refusal.no_grant
+  if current.ending is not none { fail Refusal.trip_ended }
+  if current.driver == driver and current.stand_in is not none { return current }
+
+  var grant = grant_between(policy, current.rider, driver)
+  lease_to_both(edit state, trip, current, free_at: now + policy.cooling)
+  grant.stand_in = pick(state, policy.pool, trip, grant, now)
   save(edit state, policy, trip, grant)
   grant
 }
@@ -78,8 +105,12 @@ fn may_take(current: Lease?, trip: TripId, other: RealNumber, now: Moment) -> Bo
 // Saves a grant along with each party's lease on its stand-in.
 fn save(edit state: State, policy: Policy, trip: TripId, grant: Grant) {
   state.grants.put(trip, grant)
-  stand_in = grant.stand_in else return
   free_at = grant.ending.map(ending => ending.closes_at + policy.cooling)
+  lease_to_both(edit state, trip, grant, free_at)
+}
+
+fn lease_to_both(edit state: State, trip: TripId, grant: Grant, free_at: Moment?) {
+  stand_in = grant.stand_in else return
   state.put_lease(grant.rider, stand_in, Lease { trip, callee: grant.driver, free_at })
   state.put_lease(grant.driver, stand_in, Lease { trip, callee: grant.rider, free_at })
 }

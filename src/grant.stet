@@ -7,7 +7,8 @@ pub type TripId = Text where 1 <= it.size <= 200
 
 pub data Ending { closes_at: Moment }
 
-// `ending` is none until the trip ends.
+// `stand_in` is none if the pool had run out when the driver changed. `ending` is none until the
+// trip ends.
 pub data Grant {
   rider: RealNumber,
   driver: RealNumber,
@@ -31,10 +32,11 @@ pub fn Grant.other_party(self, caller: RealNumber) -> RealNumber? {
   if caller == @rider { @driver } else if caller == @driver { @rider } else { none }
 }
 
-pub type Status = active | lingering | closed
+pub type Status = active | needs_number | lingering | closed
 
 fn Grant.status(self, now: Moment) -> Status {
   if not @is_open(now) { return :closed }
+  if @stand_in is none { return :needs_number }
   if @ending is none { :active } else { :lingering }
 }
 

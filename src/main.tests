@@ -1,8 +1,8 @@
 import tasks
 import server/scenarios { anonymous, kill, move_clock, start }
 import ./scene {
-  ann, are_connected, are_cut_off, end, show, blue, dial, dispatch_token, dispatcher, phone_system,
-  reached, ask, bea, bearer, dan, eli, granted, parties, red, refusal, usual_settings,
+  ann, are_connected, change_driver, are_cut_off, end, show, blue, dial, dispatch_token, dispatcher,
+  phone_system, reached, ask, bea, bearer, dan, eli, granted, parties, red, refusal, usual_settings,
 }
 
 with scenarios
@@ -44,6 +44,7 @@ test "the phone system can't use dispatch's routes" {
   with_server(() => {
     expect phone_system().put("/grants/t1", parties(ann, dan)).status() == 403
     expect phone_system().get("/grants/t1").status() == 403
+    expect phone_system().put("/grants/t1/driver", `{"driver":"+14155550202"}`).status() == 403
     expect phone_system().post("/grants/t1/end", "").status() == 403
   })
 }
@@ -147,6 +148,57 @@ test "setting the clock back doesn't cross two conversations" {
 
 test "a trip that has no grant isn't found" {
   with_server(() => {
-    for reply in [show("t1"), end("t1")] { expect refusal(reply) == "404 no_grant" }
+    for reply in [show("t1"), change_driver("t1", dan), end("t1")] {
+      expect refusal(reply) == "404 no_grant"
+    }
+  })
+}
+
+test "a grant follows its driver, and the old driver is cut off at once" {
+  with_server(() => {
+    first = granted("t1", ann, dan)
+    second = change_driver("t1", eli).text_at("stand_in")
+    expect are_connected(ann, eli, second) and are_cut_off(ann, dan, first)
+    expect reached(dan, second) is none
+    expect change_driver("t1", eli).text_at("stand_in") == second
+
+    move_clock(23h)
+    expect refusal(ask("t2", ann, bea)) == "409 no_number_free"
+    move_clock(1h)
+    expect granted("t2", ann, bea) == first
+  })
+}
+
+test "a driver is replaced even when the pool has run out, and a retry finds a number later" {
+  with_server(() => {
+    start(["POOL={red}"])
+    _ = granted("t1", ann, dan)
+    changed = change_driver("t1", eli)
+    expect changed.text_at("status") == "needs_number" and changed.json_at("stand_in") == "null"
+    expect are_cut_off(ann, dan, red) and reached(eli, red) is none
+
+    move_clock(24h)
+    expect change_driver("t1", eli).text_at("status") == "active"
+    expect are_connected(ann, eli, red)
+  })
+}
+
+test "a driver who comes back to a trip can carry on the same conversation" {
+  with_server(() => {
+    first = granted("t1", ann, dan)
+    second = change_driver("t1", eli).text_at("stand_in")
+    expect change_driver("t1", dan).text_at("stand_in") == first
+    expect are_connected(ann, dan, first) and are_cut_off(ann, eli, second)
+  })
+}
+
+test "a change of driver that's refused leaves the grant working" {
+  with_server(() => {
+    stand_in = granted("t1", ann, dan)
+    expect refusal(change_driver("t1", ann)) == "422 same_person"
+    expect refusal(change_driver("t1", blue)) == "422 party_is_stand_in"
+    _ = end("t1")
+    expect refusal(change_driver("t1", eli)) == "409 trip_ended"
+    expect are_connected(ann, dan, stand_in)
   })
 }

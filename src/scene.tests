@@ -75,3 +75,7 @@ pub fn are_cut_off(rider: Str, driver: Str, stand_in: Str) -> Bool {
 pub fn show(trip: Str) -> Reply { dispatcher().get("/grants/{trip}") }
 
 pub fn end(trip: Str) -> Reply { dispatcher().post("/grants/{trip}/end", "") }
+
+pub fn change_driver(trip: Str, driver: Str) -> Reply {
+  dispatcher().put("/grants/{trip}/driver", json.object().put("driver", driver).finish())
+}
