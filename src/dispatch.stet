@@ -16,6 +16,7 @@ pub fn add_routes(edit router: http.Router<Text>) {
   router.read("GET /grants/:trip", show_grant)
   router.write("PUT /grants/:trip/driver", change_driver)
   router.write("POST /grants/:trip/end", end_trip)
+  router.write("POST /grants/:trip/reopen", reopen)
 }
 
 data Parties is Json { rider: RealNumber, driver: RealNumber }
@@ -70,6 +71,17 @@ fn end_trip(by: Dispatch, request: Request, trip: TripId) -> Response {
   })
 }
 
+fn reopen(by: Dispatch, request: Request, trip: TripId) -> Response {
+  policy = current_policy()
+  database.write(request, by.caller, (state, tx) => {
+    grant = exchange.reopen(edit state, policy, trip, tx.now) catch refusal {
+      fail refused(refusal)
+    }
+
+    http.json_of(200, grant.view(trip, tx.now))
+  })
+}
+
 fn current_policy() -> Policy { settings.Given<Policy>.get().with_pool_rotated() }
 
 fn refused(refusal: Refusal) -> error.Error {
@@ -79,6 +91,7 @@ fn refused(refusal: Refusal) -> error.Error {
     :party_is_stand_in => error.new(422, "A party's number is one of the stand-ins.", code)
     :no_grant => error.new(404, "This trip has no grant.", code)
     :trip_ended => error.conflict("This trip has ended.", code)
+    :trip_not_ended => error.conflict("This trip hasn't ended.", code)
     :no_number_free => error.conflict("No stand-in is free for both parties.", code)
     :grant_exists => error.conflict("This trip already has a grant, for other people.", code)
   }

@@ -12,6 +12,7 @@ pub type Refusal =
   | no_grant
   | no_number_free
   | trip_ended
+  | trip_not_ended
 
 // Returns who a call leads to.
 pub fn callee(state: State, caller: RealNumber, stand_in: StandIn, now: Moment) -> RealNumber? {
@@ -76,6 +77,17 @@ pub fn end_trip(edit state: State, policy: Policy, trip: TripId, now: Moment) ->
   grant
 }
 
+// Opens an ended trip's grant for lost property, between the rider and the trip's last driver.
+pub fn reopen(edit state: State, policy: Policy, trip: TripId, now: Moment) -> Grant {
+  var grant = state.grants.get(trip) else fail Refusal.no_grant
+  ending = grant.ending else fail Refusal.trip_not_ended
+  grant.stand_in = pick(state, policy.pool, trip, grant, now) else fail Refusal.no_number_free
+  closes_at = max(ending.closes_at, now + policy.reopen_for)
+  grant.ending = Ending { closes_at, is_reopened: true }
+  save(edit state, policy, trip, grant)
+  grant
+}
+
 // Returns a grant that has no stand-in yet.
 fn grant_between(policy: Policy, rider: RealNumber, driver: RealNumber) -> Grant {
   if rider == driver { fail Refusal.same_person }
@@ -88,12 +100,18 @@ fn grant_between(policy: Policy, rider: RealNumber, driver: RealNumber) -> Grant
   Grant { rider, driver }
 }
 
+// Prefers the number that the grant last had, since that's in both parties' call histories.
 fn pick(state: State, pool: [StandIn], trip: TripId, grant: Grant, now: Moment) -> StandIn? {
+  if grant.stand_in is some(last) and pool.has(last) and suits(state, trip, grant, last, now) {
+    return last
+  }
+
   pool.first_where(stand_in => suits(state, trip, grant, stand_in, now))
 }
 
 fn suits(state: State, trip: TripId, grant: Grant, stand_in: StandIn, now: Moment) -> Bool {
-  may_take(state.lease(grant.rider, stand_in), trip, grant.driver, now)
+  hides(stand_in, grant.rider, grant.driver)
+    and may_take(state.lease(grant.rider, stand_in), trip, grant.driver, now)
     and may_take(state.lease(grant.driver, stand_in), trip, grant.rider, now)
 }
 

@@ -5,7 +5,7 @@ import ./numbers { RealNumber, StandIn }
 // Dispatch's own name for a trip.
 pub type TripId = Text where 1 <= it.size <= 200
 
-pub data Ending { closes_at: Moment }
+pub data Ending { closes_at: Moment, is_reopened: Bool = false }
 
 // `stand_in` is none if the pool had run out when the driver changed. `ending` is none until the
 // trip ends.
@@ -32,12 +32,13 @@ pub fn Grant.other_party(self, caller: RealNumber) -> RealNumber? {
   if caller == @rider { @driver } else if caller == @driver { @rider } else { none }
 }
 
-pub type Status = active | needs_number | lingering | closed
+pub type Status = active | needs_number | lingering | reopened | closed
 
 fn Grant.status(self, now: Moment) -> Status {
   if not @is_open(now) { return :closed }
   if @stand_in is none { return :needs_number }
-  if @ending is none { :active } else { :lingering }
+  ending = @ending else return :active
+  if ending.is_reopened { :reopened } else { :lingering }
 }
 
 // All that dispatch is told of a grant, which it may pass on to either party.

@@ -1,8 +1,9 @@
 import tasks
 import server/scenarios { anonymous, kill, move_clock, start }
 import ./scene {
-  ann, are_connected, change_driver, are_cut_off, end, show, blue, dial, dispatch_token, dispatcher,
-  phone_system, reached, ask, bea, bearer, dan, eli, granted, parties, red, refusal, usual_settings,
+  ann, are_connected, reopen, change_driver, are_cut_off, end, show, blue, dial, dispatch_token,
+  dispatcher, phone_system, reached, ask, bea, bearer, dan, eli, granted, parties, red, refusal,
+  usual_settings,
 }
 
 with scenarios
@@ -46,6 +47,7 @@ test "the phone system can't use dispatch's routes" {
     expect phone_system().get("/grants/t1").status() == 403
     expect phone_system().put("/grants/t1/driver", `{"driver":"+14155550202"}`).status() == 403
     expect phone_system().post("/grants/t1/end", "").status() == 403
+    expect phone_system().post("/grants/t1/reopen", "").status() == 403
   })
 }
 
@@ -148,7 +150,7 @@ test "setting the clock back doesn't cross two conversations" {
 
 test "a trip that has no grant isn't found" {
   with_server(() => {
-    for reply in [show("t1"), change_driver("t1", dan), end("t1")] {
+    for reply in [show("t1"), change_driver("t1", dan), end("t1"), reopen("t1")] {
       expect refusal(reply) == "404 no_grant"
     }
   })
@@ -200,5 +202,49 @@ test "a change of driver that's refused leaves the grant working" {
     _ = end("t1")
     expect refusal(change_driver("t1", eli)) == "409 trip_ended"
     expect are_connected(ann, dan, stand_in)
+  })
+}
+
+test "a grant reopens for a day, with its last driver and its last number" {
+  with_server(() => {
+    _ = granted("t1", ann, dan)
+    stand_in = change_driver("t1", eli).text_at("stand_in")
+    expect refusal(reopen("t1")) == "409 trip_not_ended"
+    _ = end("t1")
+
+    move_clock(each(1m, 1h, 72h))  // It's lingering, cooling or long closed.
+    reopened = reopen("t1")
+    expect reopened.text_at("status") == "reopened" and reopened.text_at("stand_in") == stand_in
+    expect end("t1").body == reopened.body
+
+    move_clock(23h)
+    expect are_connected(ann, eli, stand_in)
+    move_clock(1h)
+    expect are_cut_off(ann, eli, stand_in)
+  })
+}
+
+test "a reopened grant never takes its number back from a later trip" {
+  with_server(() => {
+    start(["POOL={red}"])
+    _ = granted("t1", ann, dan)
+    _ = end("t1")
+    move_clock(25h)
+    _ = granted("t2", bea, dan)
+    expect refusal(reopen("t1")) == "409 no_number_free"
+
+    start(["POOL={red},{blue}"])
+    expect reopen("t1").text_at("stand_in") == blue
+    expect are_connected(ann, dan, blue) and are_connected(bea, dan, red)
+    expect reached(ann, red) is none
+  })
+}
+
+test "a party's own number is never their stand-in, even if it's put in the pool later" {
+  with_server(() => {
+    _ = granted("t1", ann, dan)
+    _ = end("t1")
+    start(["POOL={ann},{dan}"])
+    expect refusal(reopen("t1")) == "409 no_number_free"
   })
 }

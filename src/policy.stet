@@ -6,8 +6,9 @@ pub type Period = Duration where it >= 0s
 
 pub data Policy {
   pool: List<StandIn>,
-  linger: Period,   // how long a grant stays open after its trip
-  cooling: Period,  // how long a number that has stopped working for a caller isn't lent to them
+  linger: Period,      // how long a grant stays open after its trip
+  cooling: Period,     // how long a number that has stopped working for a caller isn't lent to them
+  reopen_for: Period,  // how long a grant stays open for lost property
 }
 
 pub fn Policy.from_settings() -> Policy {
@@ -15,6 +16,7 @@ pub fn Policy.from_settings() -> Policy {
     pool: pool_from_settings(),
     linger: settings.duration("LINGER") else 10m,
     cooling: settings.duration("COOLING") else 24h,
+    reopen_for: settings.duration("REOPEN_FOR") else 24h,
   }
 }
 

@@ -79,3 +79,5 @@ pub fn end(trip: Str) -> Reply { dispatcher().post("/grants/{trip}/end", "") }
 pub fn change_driver(trip: Str, driver: Str) -> Reply {
   dispatcher().put("/grants/{trip}/driver", json.object().put("driver", driver).finish())
 }
+
+pub fn reopen(trip: Str) -> Reply { dispatcher().post("/grants/{trip}/reopen", "") }
