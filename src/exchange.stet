@@ -72,7 +72,7 @@ pub fn end_trip(edit state: State, policy: Policy, trip: TripId, now: Moment) ->
   var grant = state.grants.get(trip) else fail Refusal.no_grant
   if grant.ending is not none { return grant }
 
-  grant.ending = Ending { closes_at: now + policy.linger }
+  grant.ending = ending_at(policy, now + policy.linger, is_reopened: false)
   save(edit state, policy, trip, grant)
   grant
 }
@@ -83,9 +83,13 @@ pub fn reopen(edit state: State, policy: Policy, trip: TripId, now: Moment) -> G
   ending = grant.ending else fail Refusal.trip_not_ended
   grant.stand_in = pick(state, policy.pool, trip, grant, now) else fail Refusal.no_number_free
   closes_at = max(ending.closes_at, now + policy.reopen_for)
-  grant.ending = Ending { closes_at, is_reopened: true }
+  grant.ending = ending_at(policy, closes_at, is_reopened: true)
   save(edit state, policy, trip, grant)
   grant
+}
+
+fn ending_at(policy: Policy, closes_at: Moment, is_reopened: Bool) -> Ending {
+  Ending { closes_at, forget_at: closes_at + policy.retention, is_reopened }
 }
 
 // Returns a grant that has no stand-in yet.

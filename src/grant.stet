@@ -5,7 +5,8 @@ import ./numbers { RealNumber, StandIn }
 // Dispatch's own name for a trip.
 pub type TripId = Text where 1 <= it.size <= 200
 
-pub data Ending { closes_at: Moment, is_reopened: Bool = false }
+pub data Ending { closes_at: Moment, forget_at: Moment, is_reopened: Bool }
+  where closes_at <= forget_at
 
 // `stand_in` is none if the pool had run out when the driver changed. `ending` is none until the
 // trip ends.

@@ -16,6 +16,7 @@ import ./state { database }
 fn add_routes(edit router: http.Router<Text>) {
   dispatch.add_routes(edit router)
   calls.add_routes(edit router)
+  state.add_cleanup(edit router)
   router.health("/healthz", () => true)
 }
 

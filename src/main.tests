@@ -1,5 +1,5 @@
 import tasks
-import server/scenarios { anonymous, kill, move_clock, start }
+import server/scenarios { anonymous, kill, move_clock, start, stored_rows, wait }
 import ./scene {
   ann, are_connected, reopen, change_driver, are_cut_off, end, show, blue, dial, dispatch_token,
   dispatcher, phone_system, reached, ask, bea, bearer, dan, eli, granted, parties, red, refusal,
@@ -246,5 +246,25 @@ test "a party's own number is never their stand-in, even if it's put in the pool
     _ = end("t1")
     start(["POOL={ann},{dan}"])
     expect refusal(reopen("t1")) == "409 no_number_free"
+  })
+}
+
+fn skip(time: Duration) {
+  move_clock(time)
+  wait(5s)  // for the cleanup to notice
+}
+
+test "leases are forgotten once they've cooled, and a grant 90 days after it closes" {
+  with_server(() => {
+    _ = granted("t1", ann, dan)
+    stand_in = granted("t2", bea, eli)
+    _ = end("t1")
+    skip(24h)
+    expect stored_rows("leases").size == 4
+    skip(24h * 89)
+    expect stored_rows("leases").size == 2 and stored_rows("grants").size == 2
+    skip(10m)
+    expect refusal(reopen("t1")) == "404 no_grant"
+    expect are_connected(bea, eli, stand_in)
   })
 }

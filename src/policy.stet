@@ -9,6 +9,7 @@ pub data Policy {
   linger: Period,      // how long a grant stays open after its trip
   cooling: Period,     // how long a number that has stopped working for a caller isn't lent to them
   reopen_for: Period,  // how long a grant stays open for lost property
+  retention: Period,   // how long a closed grant is kept, and so can be reopened
 }
 
 pub fn Policy.from_settings() -> Policy {
@@ -17,6 +18,7 @@ pub fn Policy.from_settings() -> Policy {
     linger: settings.duration("LINGER") else 10m,
     cooling: settings.duration("COOLING") else 24h,
     reopen_for: settings.duration("REOPEN_FOR") else 24h,
+    retention: settings.duration("RETENTION") else (24h * 90),
   }
 }
 

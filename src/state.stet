@@ -1,5 +1,7 @@
 // The stored data, and the rules that every change to it has to pass.
 import settings
+import server/http
+import server/jobs
 import server/saved_state { Tx }
 import server/store
 import ./grant { Grant }
@@ -8,13 +10,48 @@ import ./numbers { RealNumber, StandIn }
 import ./policy { Period, Policy }
 
 pub type State {
-  pub grants: store.Table<Text, Grant> = store.Table(),      // by trip
-  leases: store.Table<(Text, Text), Lease> = store.Table(),  // by caller and stand-in
+  // By trip.
+  pub grants: store.Table<Text, Grant, store.InMemory, GrantIndexes> = store.Table(),
+  // By caller and stand-in, so that those two together never lead to more than one person.
+  leases: store.Table<(Text, Text), Lease, store.InMemory, LeaseIndexes> = store.Table(),
 }
 
 pub State is store.Tables
 
 pub const database = saved_state.Database<State>.new()
+
+pub data GrantIndexes { forget_at: store.Due }
+
+pub GrantIndexes is store.Indexes<Text, Grant> {
+  fn add_keys(edit self, _trip: Text, grant: Grant) { @forget_at.add(grant.ending?.forget_at) }
+}
+
+pub data LeaseIndexes { free_at: store.Due }
+
+pub LeaseIndexes is store.Indexes<(Text, Text), Lease> {
+  fn add_keys(edit self, _key: (Text, Text), held: Lease) { @free_at.add(held.free_at) }
+}
+
+// Removes the rows that are no longer needed, since they hold real numbers. Calls and cooling go by
+// the times in the rows, so they don't depend on when this runs.
+pub fn add_cleanup(edit router: http.Router<Text>) {
+  router.background(
+    () => jobs.when_due(database, state => state.grants.times(it => it.forget_at), forget_grant)
+  )
+  router.background(
+    () => jobs.when_due(database, state => state.leases.times(it => it.free_at), forget_lease)
+  )
+}
+
+fn forget_grant(edit state: State, edit tx: Tx, trip: Text) {
+  if state.grants.get(trip)?.ending is some(ending) and ending.forget_at <= tx.now {
+    state.grants.remove(trip)
+  }
+}
+
+fn forget_lease(edit state: State, edit tx: Tx, key: (Text, Text)) {
+  if state.leases.get(key) is some(held) and held.has_cooled(tx.now) { state.leases.remove(key) }
+}
 
 pub fn State.lease(self, caller: RealNumber, stand_in: StandIn) -> Lease? {
   @leases.get(caller.key_with(stand_in))
@@ -30,10 +67,10 @@ pub State is saved_state.Stored {
 
     same_rider = grants.all_changes(before.grants, (_, old_grant, new_grant) => {
       was = old_grant else return true
-      new_grant?.rider == was.rider
+      if new_grant is some(grant) { grant.rider == was.rider } else { not was.is_open(tx.now) }
     })
 
-    tx.guard_rule("a grant stays with its rider", same_rider)
+    tx.guard_rule("a grant keeps its rider, and isn't removed while it's open", same_rider)
 
     cooling = settings.Given<Policy>.get().cooling
     all_cool = leases.all_changes(before.leases, (_, old_lease, new_lease) => {

@@ -9,7 +9,7 @@ fn real(text: Str) -> RealNumber {
 
 fn is_allowed(before: State, after: State) -> Bool {
   var tx = saved_state.fake_tx("dispatch", noon)
-  policy = Policy { pool: [red], linger: 0s, cooling: 1h, reopen_for: 0s }
+  policy = Policy { pool: [red], linger: 0s, cooling: 1h, reopen_for: 0s, retention: 0s }
   with settings.Given = settings.give(policy) { saved_state.run_rules(before, after, edit tx) }
   tx.broken_rule is none
 }
@@ -40,3 +40,5 @@ test "a cooling period isn't cut short" {
 }
 
 test "a grant stays with its rider" { expect not is_allowed(granted_to(ann), granted_to(bea)) }
+
+test "an open grant isn't removed" { expect not is_allowed(granted_to(ann), State {}) }
