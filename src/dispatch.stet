@@ -50,7 +50,7 @@ data NewDriver is Json { driver: RealNumber }
 fn change_driver(by: Dispatch, request: Request, trip: TripId, new: NewDriver) -> Response {
   policy = current_policy()
   database.write(request, by.caller, (state, tx) => {
-    tx.allow_when_full()  // A full store mustn't keep the old driver connected.
+    tx.allow_when_full()  // Cutting the old driver off may use the store's reserve.
     grant = exchange.change_driver(edit state, policy, trip, new.driver, tx.now) catch refusal {
       fail refused(refusal)
     }
@@ -62,7 +62,7 @@ fn change_driver(by: Dispatch, request: Request, trip: TripId, new: NewDriver) -
 fn end_trip(by: Dispatch, request: Request, trip: TripId) -> Response {
   policy = current_policy()
   database.write(request, by.caller, (state, tx) => {
-    tx.allow_when_full()  // A full store mustn't keep two people connected.
+    tx.allow_when_full()  // Cutting people off may use the store's reserve.
     grant = exchange.end_trip(edit state, policy, trip, tx.now) catch refusal {
       fail refused(refusal)
     }

@@ -20,6 +20,9 @@ fn add_routes(edit router: http.Router<Text>) {
   router.health("/healthz", () => true)
 }
 
+// Dispatch makes every write, so the usual daily quota for one caller would stop a busy city.
+const store_options = saved_state.Options { max_idempotency_keys_per_caller: system.no_limit }
+
 // README.md lists the settings.
 fn main() {
   system.private_file_modes()  // so that this machine's other users can't read what it saves
@@ -31,7 +34,7 @@ fn main() {
 
   // Check the settings first, since opening the data may upgrade it, and that can't be undone.
   http_config.validate(host)
-  with saved_state.Store = database.open() {
+  with saved_state.Store = database.open(store_options) {
     cores.each(config.core_count(port), _ => {
       with settings.Given = settings.give(policy) {
         http.serve(

@@ -1,5 +1,8 @@
 import tasks
-import server/scenarios { anonymous, kill, move_clock, start, stored_rows, wait }
+import server/scenarios {
+  anonymous, checkpoint, power_loss, run_command, set_disk_fault, kill, move_clock, start,
+  stored_rows, wait,
+}
 import ./scene {
   ann, are_connected, reopen, change_driver, are_cut_off, end, show, blue, dial, dispatch_token,
   dispatcher, phone_system, reached, ask, bea, bearer, dan, eli, granted, parties, red, refusal,
@@ -266,5 +269,91 @@ test "leases are forgotten once they've cooled, and a grant 90 days after it clo
     skip(10m)
     expect refusal(reopen("t1")) == "404 no_grant"
     expect are_connected(bea, eli, stand_in)
+  })
+}
+
+test "whatever fails, a change of driver is made whole or not at all" {
+  with_server(() => {
+    first = granted("t1", ann, dan)
+    second = if first == red { blue } else { red }
+    reply = simulate(() => change_driver("t1", eli))
+    power_loss()
+    start([])
+
+    is_made = are_cut_off(ann, dan, first) and are_connected(ann, eli, second)
+    is_not_made = are_connected(ann, dan, first) and are_cut_off(ann, eli, second)
+    expect is_made or (is_not_made and reply.end is not :status(200))
+    expect change_driver("t1", eli).text_at("stand_in") == second
+  })
+}
+
+test "a late retry with the same key doesn't bring an earlier driver back" {
+  with_server(() => {
+    _ = granted("t1", ann, dan)
+    keyed = dispatcher().with_header("idempotency-key", "to-eli")
+    expect keyed.put("/grants/t1/driver", `{"driver":"+14155550202"}`).status() == 200
+    stand_in = change_driver("t1", dan).text_at("stand_in")
+    expect keyed.put("/grants/t1/driver", `{"driver":"+14155550202"}`).status() == 200
+    expect are_connected(ann, dan, stand_in)
+  })
+}
+
+test "when a reopening and a new trip race for one number, only one gets it" {
+  with_server(() => {
+    start(["POOL={red}"])
+    _ = granted("t1", ann, dan)
+    _ = end("t1")
+    move_clock(25h)
+    (reopened, asked) =
+      simulate(only: [], () => tasks.all(() => reopen("t1"), () => ask("t2", bea, dan)))
+    expect (reopened.status(), asked.status()) is (200, 409) | (409, 201)
+    expect are_connected(if asked.status() == 201 { bea } else { ann }, dan, red)
+  })
+}
+
+test "on a full disk, calls are still routed, and writes are refused until there's room" {
+  with_server(() => {
+    stand_in = granted("t1", ann, dan)
+    set_disk_fault(:full)
+    expect ask("t2", bea, eli).status() == 507
+    expect are_connected(ann, dan, stand_in)
+    expect end("t1").status() == 507
+
+    set_disk_fault(:ok)
+    wait(5s)
+    expect end("t1").text_at("status") == "lingering"
+  })
+}
+
+test "no real number reaches dispatch or the log" {
+  with_server(() => {
+    since = checkpoint()
+    replies = [
+      ask("t1", ann, dan),
+      ask("t1", bea, dan),
+      ask("t2", ann, ann),
+      ask("t2", "{ann}x", dan),
+      change_driver("t1", eli),
+      change_driver("t1", bea),
+      change_driver("t1", ann),
+      change_driver("t1", dan),
+      show("t1"),
+      end("t1"),
+      reopen("t1"),
+      dial(dispatcher(), ann, red),
+    ]
+
+    expect [red, blue].count(stand_in => reached(ann, stand_in) == dan) == 1
+    for number in [ann, bea, dan, eli] {
+      expect not replies.any(reply => reply.contains(number[1..]))
+      expect since.places_reached(number[1..]).is_empty()
+    }
+  })
+}
+
+test "the server won't start with a bad setting" {
+  scenarios.run(main, autostart: false, settings: usual_settings, () => {
+    setting = each("POOL=", "POOL=555", "POOL={red},{red}", "COOLING=-1h", "LINGER=soon")
+    expect run_command(setting).exit_code == 2
   })
 }
