@@ -22,8 +22,8 @@ pub fn add_routes(edit router: http.Router<Text>) {
 data Parties is Json { rider: RealNumber, driver: RealNumber }
 
 fn open_grant(by: Dispatch, request: Request, trip: TripId, parties: Parties) -> Response {
-  policy = current_policy()
   database.write(request, by.caller, (state, tx) => {
+    policy = current_policy()
     status: u16 = if state.grants.has(trip) { 200 } else { 201 }
     grant = exchange.open_grant(
       edit state,
@@ -48,8 +48,8 @@ fn show_grant(_: Dispatch, request: Request, trip: TripId) -> View {
 data NewDriver is Json { driver: RealNumber }
 
 fn change_driver(by: Dispatch, request: Request, trip: TripId, new: NewDriver) -> Response {
-  policy = current_policy()
   database.write(request, by.caller, (state, tx) => {
+    policy = current_policy()
     tx.allow_when_full()  // Cutting the old driver off may use the store's reserve.
     grant = exchange.change_driver(edit state, policy, trip, new.driver, tx.now) catch refusal {
       fail refused(refusal)
@@ -60,8 +60,8 @@ fn change_driver(by: Dispatch, request: Request, trip: TripId, new: NewDriver) -
 }
 
 fn end_trip(by: Dispatch, request: Request, trip: TripId) -> Response {
-  policy = current_policy()
   database.write(request, by.caller, (state, tx) => {
+    policy = current_policy()
     tx.allow_when_full()  // Cutting people off may use the store's reserve.
     grant = exchange.end_trip(edit state, policy, trip, tx.now) catch refusal {
       fail refused(refusal)
@@ -72,8 +72,8 @@ fn end_trip(by: Dispatch, request: Request, trip: TripId) -> Response {
 }
 
 fn reopen(by: Dispatch, request: Request, trip: TripId) -> Response {
-  policy = current_policy()
   database.write(request, by.caller, (state, tx) => {
+    policy = current_policy()
     grant = exchange.reopen(edit state, policy, trip, tx.now) catch refusal {
       fail refused(refusal)
     }
@@ -82,6 +82,7 @@ fn reopen(by: Dispatch, request: Request, trip: TripId) -> Response {
   })
 }
 
+// Call this inside the change, where a proof knows that the store's rules see the same periods.
 fn current_policy() -> Policy { settings.Given<Policy>.get().with_pool_rotated() }
 
 fn refused(refusal: Refusal) -> error.Error {

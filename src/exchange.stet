@@ -61,8 +61,8 @@ pub fn change_driver(
   if current.driver == driver and current.stand_in is not none { return current }
 
   var grant = grant_between(policy, current.rider, driver)
-  lease_to_both(edit state, trip, current, free_at: now + policy.cooling)
   grant.stand_in = pick(state, policy.pool, trip, grant, now)
+  lease_to_both(edit state, trip, current, free_at: now + policy.cooling)
   save(edit state, policy, trip, grant)
   grant
 }

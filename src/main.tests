@@ -357,3 +357,12 @@ test "the server won't start with a bad setting" {
     expect run_command(setting).exit_code == 2
   })
 }
+
+test "even with no cooling period, a change of driver doesn't hand the old number straight over" {
+  with_server(() => {
+    start(["POOL={red}", "COOLING=0"])
+    _ = granted("t1", ann, dan)
+    expect change_driver("t1", eli).text_at("status") == "needs_number"
+    expect change_driver("t1", eli).text_at("stand_in") == red
+  })
+}

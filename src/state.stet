@@ -61,6 +61,38 @@ pub fn State.put_lease(edit self, caller: RealNumber, stand_in: StandIn, take he
   @leases.put(caller.key_with(stand_in), held)
 }
 
+// Both parties of each open grant hold its stand-in, until `cooling` after it closes.
+pub spec fn State.is_valid(self, now: Moment, cooling: Period) -> Bool {
+  every trip: Text {
+    if @grants.row(trip) is some(grant)
+        and grant.is_open(now)
+        and grant.stand_in is some(stand_in) {
+      backs(@lease(grant.rider, stand_in), trip, grant, grant.driver, cooling)
+        and backs(@lease(grant.driver, stand_in), trip, grant, grant.rider, cooling)
+    }
+  }
+}
+
+spec fn backs(
+  found: Lease?,
+  trip: Text,
+  grant: Grant,
+  callee: RealNumber,
+  cooling: Period,
+) -> Bool {
+  held = found else return false
+  if held.trip != trip or held.callee != callee { return false }
+  free_at = held.free_at else return true
+  grant.ending is some(ending) and ending.closes_at + cooling <= free_at
+}
+
+pub proof fn starts_valid(now: Moment, cooling: Period) { claim State {}.is_valid(now, cooling) }
+
+pub proof fn stays_valid_as_time_passes(state: State, now: Moment, later: Moment, cooling: Period) {
+  require state.is_valid(now, cooling), now <= later
+  claim state.is_valid(later, cooling)
+}
+
 pub State is saved_state.Stored {
   fn rules(before: State, after: State, edit tx: Tx) {
     State { grants, leases } = after
@@ -70,7 +102,9 @@ pub State is saved_state.Stored {
       if new_grant is some(grant) { grant.rider == was.rider } else { not was.is_open(tx.now) }
     })
 
-    tx.guard_rule("a grant keeps its rider, and isn't removed while it's open", same_rider)
+    kept_rider =
+      tx.keeps_rule("a grant keeps its rider, and isn't removed while it's open", same_rider)
+    proved require kept_rider
 
     cooling = settings.Given<Policy>.get().cooling
     all_cool = leases.all_changes(before.leases, (_, old_lease, new_lease) => {
@@ -78,6 +112,17 @@ pub State is saved_state.Stored {
     })
 
     tx.guard_rule("a number isn't reused until it has cooled", all_cool)
+
+    if not tx.skips_proof {
+      // No route or job even tries to reuse a number before it has cooled.
+      proved require if before.is_valid(tx.now, 0s) { all_cool }
+
+      // No change takes an open grant's number away. `least` allows for older rows that were saved
+      // under a shorter cooling period.
+      proved require every least: Period {
+        if least <= cooling and before.is_valid(tx.now, least) { after.is_valid(tx.now, least) }
+      }
+    }
   }
 }
 
