@@ -16,6 +16,16 @@ pub type Refusal =
 
 // Returns who a call leads to.
 pub fn callee(state: State, caller: RealNumber, stand_in: StandIn, now: Moment) -> RealNumber? {
+  // Only the current rider and driver of an open grant reach each other, and only on its stand-in.
+  claim if result is some(person) {
+    state.lease(caller, stand_in) is some(own)
+      and state.grants.row(own.trip) is some(through)
+      and through.stand_in == stand_in
+      and not (through.ending is some(ending) and ending.closes_at <= now)
+      and ((through.rider == caller and through.driver == person)
+        or (through.driver == caller and through.rider == person))
+  }
+
   held = try state.lease(caller, stand_in)
   grant = try state.grants.get(held.trip)
   if not grant.is_open(now) or grant.stand_in != stand_in { return none }
@@ -35,6 +45,16 @@ pub fn open_grant(
   driver: RealNumber,
   now: Moment,
 ) -> Grant {
+  claim if succeeds {
+    state.grants.row(trip) == result and result.rider == rider and result.driver == driver
+  }
+
+  claim if succeeds and (old state).grants.row(trip) is none {
+    result.stand_in is not none and result.ending is none
+  }
+
+  claim if fails :no_number_free { has_run_out(old state, policy.pool, rider, driver, now) }
+
   if state.grants.get(trip) is some(existing) {
     if existing.rider != rider or existing.driver != driver { fail Refusal.grant_exists }
     return existing
@@ -56,6 +76,13 @@ pub fn change_driver(
   driver: RealNumber,
   now: Moment,
 ) -> Grant {
+  claim if succeeds { state.grants.row(trip) == result and result.driver == driver }
+  claim if succeeds and result.stand_in is none {
+    has_run_out(old state, policy.pool, result.rider, driver, now)
+  }
+
+  claim never (fails :no_number_free)
+
   current = state.grants.get(trip) else fail Refusal.no_grant
   if current.ending is not none { fail Refusal.trip_ended }
   if current.driver == driver and current.stand_in is not none { return current }
@@ -69,6 +96,14 @@ pub fn change_driver(
 
 // Ending a trip again changes nothing, so a late retry can't prolong or shorten its grant.
 pub fn end_trip(edit state: State, policy: Policy, trip: TripId, now: Moment) -> Grant {
+  claim if (old state).grants.row(trip) is some(was) {
+    succeeds
+      and state.grants.row(trip) == result
+      and result.ending?.closes_at == (was.ending?.closes_at else (now + policy.linger))
+      and result.driver == was.driver
+      and result.stand_in == was.stand_in
+  }
+
   var grant = state.grants.get(trip) else fail Refusal.no_grant
   if grant.ending is not none { return grant }
 
@@ -79,6 +114,17 @@ pub fn end_trip(edit state: State, policy: Policy, trip: TripId, now: Moment) ->
 
 // Opens an ended trip's grant for lost property, between the rider and the trip's last driver.
 pub fn reopen(edit state: State, policy: Policy, trip: TripId, now: Moment) -> Grant {
+  claim if (old state).grants.row(trip) is some(was) and was.ending is some(ended) {
+    if succeeds {
+      state.grants.row(trip) == result
+        and result.driver == was.driver
+        and result.stand_in is not none
+        and result.ending?.closes_at == max(ended.closes_at, now + policy.reopen_for)
+    } else {
+      has_run_out(old state, policy.pool, was.rider, was.driver, now)
+    }
+  }
+
   var grant = state.grants.get(trip) else fail Refusal.no_grant
   ending = grant.ending else fail Refusal.trip_not_ended
   grant.stand_in = pick(state, policy.pool, trip, grant, now) else fail Refusal.no_number_free
@@ -102,6 +148,25 @@ fn grant_between(policy: Policy, rider: RealNumber, driver: RealNumber) -> Grant
   }
 
   Grant { rider, driver }
+}
+
+// Each number in the pool is in use or cooling for one of the parties, or is one's own number.
+spec fn has_run_out(
+  state: State,
+  pool: [StandIn],
+  rider: RealNumber,
+  driver: RealNumber,
+  now: Moment,
+) -> Bool {
+  every stand_in in pool {
+    is_busy(state.lease(rider, stand_in), now)
+      or is_busy(state.lease(driver, stand_in), now)
+      or not hides(stand_in, rider, driver)
+  }
+}
+
+spec fn is_busy(found: Lease?, now: Moment) -> Bool {
+  found is some(held) and not (held.free_at is some(time) and time <= now)
 }
 
 // Prefers the number that the grant last had, since that's in both parties' call histories.

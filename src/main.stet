@@ -10,6 +10,7 @@ import server/saved_state
 import ./callers { Tokens }
 import ./calls
 import ./dispatch
+import ./guarantees
 import ./policy { Policy }
 import ./state { database }
 

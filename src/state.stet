@@ -128,7 +128,12 @@ pub State is saved_state.Stored {
 
 // Until a lease has cooled, it stays with its conversation. And whenever one is given an end, a
 // whole cooling period is still to come.
-fn respects_cooling(old_lease: Lease?, new_lease: Lease?, now: Moment, cooling: Period) -> Bool {
+pub fn respects_cooling(
+  old_lease: Lease?,
+  new_lease: Lease?,
+  now: Moment,
+  cooling: Period,
+) -> Bool {
   if new_lease == old_lease { return true }
   if new_lease?.free_at is some(time) and time < now + cooling { return false }
   was = old_lease else return true
