@@ -1,0 +1,81 @@
+#!/usr/bin/env python3
+"""Runs the built server: clients race until the pool runs out, and the answers outlast a kill."""
+import http.client
+import json
+import os
+import subprocess
+import threading
+from collections import Counter
+from concurrent.futures import ThreadPoolExecutor
+from contextlib import contextmanager
+
+POOL = [f"+1415555{n:04}" for n in range(20)]
+DRIVERS = int(os.environ.get("DRIVERS", 100))
+TRIPS_EACH = len(POOL) + 2
+DISPATCH, PHONES = "dispatch-token-for-tests", "phone-system-token-for-tests"
+local = threading.local()
+
+
+@contextmanager
+def server():
+    env = dict(os.environ, POOL=",".join(POOL), DATA="data",
+               DISPATCH_TOKENS=f"dispatch:{DISPATCH}", PHONE_TOKENS=f"phones:{PHONES}")
+    with open("server.log", "a") as log:
+        process = subprocess.Popen(os.environ["PROGRAM"], env=env, stdout=subprocess.PIPE, stderr=log)
+    try:
+        assert process.stdout.readline().startswith(b"ready")
+        with ThreadPoolExecutor(16) as clients:
+            yield clients
+    finally:
+        process.kill()
+        process.wait()
+
+
+def send(token, method, path, body):
+    if not hasattr(local, "connection"):
+        local.connection = http.client.HTTPConnection("127.0.0.1", os.environ["PORT"], timeout=60)
+    headers = {"authorization": f"Bearer {token}", "content-type": "application/json"}
+    local.connection.request(method, path, json.dumps(body), headers)
+    reply = local.connection.getresponse()
+    return reply.status, json.loads(reply.read())
+
+
+def parties(trip):
+    return {"rider": f"+4420{trip:08}", "driver": f"+3310{trip // TRIPS_EACH:08}"}
+
+
+def ask(trip):
+    status, body = send(DISPATCH, "PUT", f"/grants/{trip}", parties(trip))
+    assert status == 201 or (status, body["error"]) == (409, "no_number_free"), body
+    return body.get("stand_in")
+
+
+def check_connected(people, stand_in):
+    for caller, callee in [("rider", "driver"), ("driver", "rider")]:
+        reply = send(PHONES, "POST", "/calls/route", {"caller": people[caller], "stand_in": stand_in})
+        assert reply == (200, {"connect_to": people[callee], "caller_id": stand_in}), reply
+
+
+def check_largest_inputs():
+    path = "/grants/" + "x" * 200
+    people = {"rider": "+" + "9" * 15, "driver": "+" + "8" * 15}
+    assert send(DISPATCH, "PUT", path, people)[0] == 201
+    people["driver"] = "+" + "7" * 15
+    assert send(DISPATCH, "PUT", path + "/driver", {"driver": people["driver"]})[0] == 200
+    assert send(DISPATCH, "POST", path + "/end", {})[0] == 200
+    check_connected(people, send(DISPATCH, "POST", path + "/reopen", {})[1]["stand_in"])
+    assert send(DISPATCH, "PUT", path + "x", people)[0] == 404
+    assert send(DISPATCH, "PUT", path, dict(people, rider="+" + "9" * 65_000))[0] == 400
+
+
+with server() as clients:
+    stand_ins = clients.map(ask, range(DRIVERS * TRIPS_EACH))
+    granted = [(parties(trip), stand_in) for trip, stand_in in enumerate(stand_ins) if stand_in]
+
+# Each driver got each number exactly once.
+uses = Counter((people["driver"], stand_in) for people, stand_in in granted)
+assert len(uses) == len(granted) == DRIVERS * len(POOL)
+
+with server() as clients:
+    list(clients.map(lambda grant: check_connected(*grant), granted))
+    check_largest_inputs()
