@@ -13,3 +13,18 @@
 4. Only my trip's current driver or rider can reach me, and only while its grant is open.
 5. While my grant is open its number works, whatever happens on other trips, and even after a crash.
 6. I'm only left without a number when none in the pool is free for both of us.
+
+## Other rules
+- A person is their phone number, so someone who both rides and drives has one set of stand-ins.
+- A number starts to cool when it stops working: when its grant closes, or when the driver is replaced.
+- The same two people on the same trip are one conversation. They may get its number back while it cools, on a reopening or when a replaced driver returns.
+- A grant stays open until dispatch ends its trip, however long that takes.
+- Ending a trip again changes nothing, even once it has been reopened. Reopening again extends the time.
+- Asking for a grant again returns it as it is, even if it has closed. After a change of driver, the request has to name the new one.
+- A grant reopens with the trip's last driver, and the driver can't be changed once the trip has ended.
+- A closed grant's `stand_in` is null.
+- Every call that leads nowhere gets the same `no_route`, whatever the reason.
+- A number that's taken out of `POOL` keeps working for its open grants, but isn't picked again, even for a reopening.
+- A changed period applies to later endings, reopenings and changes of driver. Times that are saved stay as they are.
+- A token that's in both lists counts only as dispatch's.
+- Time is the machine's clock. Setting it back can make a closed grant work again, but only if neither party has since been lent its number for something else.
