@@ -21,6 +21,8 @@ pub data Grant {
 
 // Both parties see the stand-in, so it can't be the real number of either.
 pub fn hides(stand_in: StandIn, rider: RealNumber, driver: RealNumber) -> Bool {
+  claim result == (RealNumber.parse(stand_in) != rider and RealNumber.parse(stand_in) != driver)
+
   not rider.is_same_as(stand_in) and not driver.is_same_as(stand_in)
 }
 
