@@ -25,6 +25,7 @@
 - A closed grant's `stand_in` is null.
 - Every call that leads nowhere gets the same `no_route`, whatever the reason.
 - A number that's taken out of `POOL` keeps working for its open grants, but isn't picked again, even for a reopening.
+- A number that's in `POOL` can't join a trip, as its rider or its driver. If a party's number is put there later, their trip goes on as usual, and that number is never its stand-in.
 - A changed period applies to later endings, reopenings and changes of driver. Times that are saved stay as they are.
 - A token that's in both lists counts only as dispatch's.
 - Time is the machine's clock. Setting it back can make a closed grant work again, but only if neither party has since been lent its number for something else.

@@ -60,7 +60,8 @@ pub fn open_grant(
     return existing
   }
 
-  var grant = grant_between(policy, rider, driver)
+  var grant = grant_between(rider, driver)
+  if policy.lends(rider) or policy.lends(driver) { fail Refusal.party_is_stand_in }
   grant.stand_in = pick(state, policy.pool, trip, grant, now) else fail Refusal.no_number_free
   save(edit state, policy, trip, grant)
   grant
@@ -87,7 +88,10 @@ pub fn change_driver(
   if current.ending is not none { fail Refusal.trip_ended }
   if current.driver == driver and current.stand_in is not none { return current }
 
-  var grant = grant_between(policy, current.rider, driver)
+  // Only a newcomer is checked. If the rider's number has since been put in the pool, the old
+  // driver still has to be cut off.
+  var grant = grant_between(current.rider, driver)
+  if driver != current.driver and policy.lends(driver) { fail Refusal.party_is_stand_in }
   grant.stand_in = pick(state, policy.pool, trip, grant, now)
   lease_to_both(edit state, trip, current, free_at: now + policy.cooling)
   save(edit state, policy, trip, grant)
@@ -139,14 +143,8 @@ fn ending_at(policy: Policy, closes_at: Moment, is_reopened: Bool) -> Ending {
 }
 
 // Returns a grant that has no stand-in yet.
-fn grant_between(policy: Policy, rider: RealNumber, driver: RealNumber) -> Grant {
+fn grant_between(rider: RealNumber, driver: RealNumber) -> Grant {
   if rider == driver { fail Refusal.same_person }
-
-  // A call that's passed on to a stand-in would come straight back to the phone system.
-  if not policy.pool.all(stand_in => hides(stand_in, rider, driver)) {
-    fail Refusal.party_is_stand_in
-  }
-
   Grant { rider, driver }
 }
 

@@ -1,6 +1,6 @@
 // The operator's choices, which are read once at the start.
 import settings
-import ./numbers { StandIn }
+import ./numbers { RealNumber, StandIn }
 
 pub type Period = Duration where it >= 0s
 
@@ -36,6 +36,12 @@ fn pool_from_settings() -> List<StandIn> {
   }
 
   pool
+}
+
+// Such a number can't join a trip, since a call that was passed on to it would come straight back
+// to the phone system.
+pub fn Policy.lends(self, number: RealNumber) -> Bool {
+  @pool.any(stand_in => number.is_same_as(stand_in))
 }
 
 // Numbers are tried in the pool's order. Starting each search at a random place spreads the calls
