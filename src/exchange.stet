@@ -45,15 +45,29 @@ pub fn open_grant(
   driver: RealNumber,
   now: Moment,
 ) -> Grant {
-  claim if succeeds {
-    state.grants.row(trip) == result and result.rider == rider and result.driver == driver
-  }
+  claim changes_only(old state, state, trip)
+  claim if succeeds { state.grants.row(trip) == result } else { identical(state, old state) }
 
-  claim if succeeds and (old state).grants.row(trip) is none {
-    result.stand_in is not none and result.ending is none
+  // A valid request is only refused if the pool has run out.
+  claim if (old state).grants.row(trip) is some(was) {
+    if was.rider == rider and was.driver == driver {
+      succeeds and identical(state, old state)
+    } else {
+      fails :grant_exists
+    }
+  } else if rider == driver {
+    fails :same_person
+  } else if is_in_pool(rider, policy.pool) or is_in_pool(driver, policy.pool) {
+    fails :party_is_stand_in
+  } else if succeeds {
+    result.rider == rider
+      and result.driver == driver
+      and result.ending is none
+      and result.stand_in is some(number)
+      and policy.pool.has(number)
+  } else {
+    (fails :no_number_free) and has_run_out(old state, policy.pool, rider, driver, now)
   }
-
-  claim if fails :no_number_free { has_run_out(old state, policy.pool, rider, driver, now) }
 
   if state.grants.get(trip) is some(existing) {
     if existing.rider != rider or existing.driver != driver { fail Refusal.grant_exists }
@@ -77,12 +91,44 @@ pub fn change_driver(
   driver: RealNumber,
   now: Moment,
 ) -> Grant {
-  claim if succeeds { state.grants.row(trip) == result and result.driver == driver }
-  claim if succeeds and result.stand_in is none {
-    has_run_out(old state, policy.pool, result.rider, driver, now)
+  claim changes_only(old state, state, trip)
+  claim if succeeds { state.grants.row(trip) == result } else { identical(state, old state) }
+
+  // A valid request is never refused.
+  claim if (old state).grants.row(trip) is some(was) {
+    if was.ending is not none {
+      fails :trip_ended
+    } else if driver == was.rider {
+      fails :same_person
+    } else if driver != was.driver and is_in_pool(driver, policy.pool) {
+      fails :party_is_stand_in
+    } else if driver == was.driver and was.stand_in is not none {
+      succeeds and identical(state, old state)
+    } else {
+      succeeds
+        and result.rider == was.rider
+        and result.driver == driver
+        and result.ending is none
+        and (if result.stand_in is some(number) {
+          policy.pool.has(number)
+        } else {
+          has_run_out(old state, policy.pool, was.rider, driver, now)
+        })
+    }
+  } else {
+    fails :no_grant
   }
 
-  claim never (fails :no_number_free)
+  // The replaced driver and the rider can't reach each other through this trip's old number.
+  claim if succeeds
+      and (old state).grants.row(trip) is some(was)
+      and was.driver != driver
+      and was.stand_in is some(number) {
+    every time: Moment {
+      callee(state, was.driver, number, time) is none
+        and callee(state, was.rider, number, time) != was.driver
+    }
+  }
 
   current = state.grants.get(trip) else fail Refusal.no_grant
   if current.ending is not none { fail Refusal.trip_ended }
@@ -100,12 +146,23 @@ pub fn change_driver(
 
 // Ending a trip again changes nothing, so a late retry can't prolong or shorten its grant.
 pub fn end_trip(edit state: State, policy: Policy, trip: TripId, now: Moment) -> Grant {
+  claim changes_only(old state, state, trip)
+  claim if succeeds { state.grants.row(trip) == result } else { identical(state, old state) }
   claim if (old state).grants.row(trip) is some(was) {
-    succeeds
-      and state.grants.row(trip) == result
-      and result.ending?.closes_at == (was.ending?.closes_at else (now + policy.linger))
-      and result.driver == was.driver
-      and result.stand_in == was.stand_in
+    if was.ending is not none {
+      succeeds and identical(state, old state)
+    } else {
+      succeeds
+        and result.rider == was.rider
+        and result.driver == was.driver
+        and result.stand_in == was.stand_in
+        and result.ending is some(ending)
+        and ending.closes_at == now + policy.linger
+        and ending.forget_at == ending.closes_at + policy.retention
+        and not ending.is_reopened
+    }
+  } else {
+    fails :no_grant
   }
 
   var grant = state.grants.get(trip) else fail Refusal.no_grant
@@ -118,15 +175,29 @@ pub fn end_trip(edit state: State, policy: Policy, trip: TripId, now: Moment) ->
 
 // Opens an ended trip's grant for lost property, between the rider and the trip's last driver.
 pub fn reopen(edit state: State, policy: Policy, trip: TripId, now: Moment) -> Grant {
-  claim if (old state).grants.row(trip) is some(was) and was.ending is some(ended) {
-    if succeeds {
-      state.grants.row(trip) == result
-        and result.driver == was.driver
-        and result.stand_in is not none
-        and result.ending?.closes_at == max(ended.closes_at, now + policy.reopen_for)
+  claim changes_only(old state, state, trip)
+  claim if succeeds { state.grants.row(trip) == result } else { identical(state, old state) }
+
+  // A valid request is only refused if the pool has run out.
+  claim if (old state).grants.row(trip) is some(was) {
+    if was.ending is some(ended) {
+      if succeeds {
+        result.rider == was.rider
+          and result.driver == was.driver
+          and result.stand_in is some(number)
+          and policy.pool.has(number)
+          and result.ending is some(again)
+          and again.closes_at == max(ended.closes_at, now + policy.reopen_for)
+          and again.forget_at == again.closes_at + policy.retention
+          and again.is_reopened
+      } else {
+        (fails :no_number_free) and has_run_out(old state, policy.pool, was.rider, was.driver, now)
+      }
     } else {
-      has_run_out(old state, policy.pool, was.rider, was.driver, now)
+      fails :trip_not_ended
     }
+  } else {
+    fails :no_grant
   }
 
   var grant = state.grants.get(trip) else fail Refusal.no_grant
@@ -146,6 +217,17 @@ fn ending_at(policy: Policy, closes_at: Moment, is_reopened: Bool) -> Ending {
 fn grant_between(rider: RealNumber, driver: RealNumber) -> Grant {
   if rider == driver { fail Refusal.same_person }
   Grant { rider, driver }
+}
+
+// No other trip's grant has changed.
+spec fn changes_only(before: State, after: State, trip: TripId) -> Bool {
+  every other: Text {
+    other == trip or after.grants.row(other) == before.grants.row(other)
+  }
+}
+
+spec fn is_in_pool(number: RealNumber, pool: [StandIn]) -> Bool {
+  any stand_in in pool { RealNumber.parse(stand_in) == number }
 }
 
 // Each number in the pool is in use or cooling for one of the parties, or is one's own number.
