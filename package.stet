@@ -8,3 +8,5 @@ limits src/main.stet
   may edit ($DATA or data) including $MORE_DATA
   // This gives out a real number as plain text.
   only src/state may use src/numbers.RealNumber.key_with
+  // The proofs in guarantees.stet rely on every change being covered.
+  nobody may use saved_state.Tx.skip_proof

@@ -86,11 +86,15 @@ spec fn backs(
   grant.ending is some(ending) and ending.closes_at + cooling <= free_at
 }
 
-pub proof fn starts_valid(now: Moment, cooling: Period) { claim State {}.is_valid(now, cooling) }
+pub spec fn State.is_new(self) -> Bool { identical(self, State {}) }
 
-pub proof fn stays_valid_as_time_passes(state: State, now: Moment, later: Moment, cooling: Period) {
-  require state.is_valid(now, cooling), now <= later
-  claim state.is_valid(later, cooling)
+// What `State.rules` proves of every change, and all that guarantees.stet knows about one.
+pub spec fn may_follow(before: State, after: State, now: Moment, cooling: Period) -> Bool {
+  if before.is_valid(now, cooling) {
+    after.is_valid(now, cooling) and every caller: RealNumber, stand_in: StandIn {
+      respects_cooling(before.lease(caller, stand_in), after.lease(caller, stand_in), now, cooling)
+    }
+  }
 }
 
 pub State is saved_state.Stored {
@@ -120,7 +124,7 @@ pub State is saved_state.Stored {
       // No change takes an open grant's number away. `least` allows for older rows that were saved
       // under a shorter cooling period.
       proved require every least: Period {
-        if least <= cooling and before.is_valid(tx.now, least) { after.is_valid(tx.now, least) }
+        if least <= cooling { may_follow(before, after, tx.now, least) }
       }
     }
   }
