@@ -97,17 +97,51 @@ pub spec fn may_follow(before: State, after: State, now: Moment, cooling: Period
   }
 }
 
+// A lease that has no end belongs to a trip that's under way, and whose grant is still using it.
+spec fn State.has_no_idle_lease(self) -> Bool {
+  every caller: RealNumber, stand_in: StandIn {
+    if @lease(caller, stand_in) is some(held) and held.free_at is none {
+      @grant_using(caller, stand_in, held) is some(grant) and grant.ending is none
+    }
+  }
+}
+
+pub proof fn starts_with_no_idle_lease() { claim State {}.has_no_idle_lease() }
+
+// A lease ends just one cooling period after its grant closes, or after now if its grant has left
+// it.
+spec fn State.ends_on_time(
+  self,
+  caller: RealNumber,
+  stand_in: StandIn,
+  now: Moment,
+  cooling: Period,
+) -> Bool {
+  held = @lease(caller, stand_in) else return true
+  grant = @grant_using(caller, stand_in, held) else return held.free_at == now + cooling
+  ending = grant.ending else return held.free_at is none
+  held.free_at == ending.closes_at + cooling
+}
+
+spec fn State.grant_using(self, caller: RealNumber, stand_in: StandIn, held: Lease) -> Grant? {
+  grant = @grants.row(held.trip) else return none
+  is_between = (grant.rider == caller and grant.driver == held.callee)
+    or (grant.driver == caller and grant.rider == held.callee)
+  if is_between and grant.stand_in == stand_in { grant } else { none }
+}
+
 pub State is saved_state.Stored {
   fn rules(before: State, after: State, edit tx: Tx) {
     State { grants, leases } = after
 
     same_rider = grants.all_changes(before.grants, (_, old_grant, new_grant) => {
       was = old_grant else return true
-      if new_grant is some(grant) { grant.rider == was.rider } else { not was.is_open(tx.now) }
+      if new_grant is some(grant) { return grant.rider == was.rider }
+      was.ending is some(ending) and ending.forget_at <= tx.now
     })
 
     kept_rider =
-      tx.keeps_rule("a grant keeps its rider, and isn't removed while it's open", same_rider)
+      tx.keeps_rule("a grant keeps its rider, and is kept until its retention ends", same_rider)
     proved require kept_rider
 
     cooling = settings.Given<Policy>.get().cooling
@@ -121,10 +155,18 @@ pub State is saved_state.Stored {
       // No route or job even tries to reuse a number before it has cooled.
       proved require if before.is_valid(tx.now, 0s) { all_cool }
 
-      // No change takes an open grant's number away. `least` allows for older rows that were saved
-      // under a shorter cooling period.
+      // No change takes an open grant's number away, or cuts a cooling period short. `least` allows
+      // for older rows that were saved under a shorter one.
       proved require every least: Period {
         if least <= cooling { may_follow(before, after, tx.now, least) }
+      }
+
+      // No change keeps a number from someone for longer than it has to, which would run the pool
+      // out early.
+      proved require if before.has_no_idle_lease() { after.has_no_idle_lease() }
+      proved require every caller: RealNumber, stand_in: StandIn {
+        after.lease(caller, stand_in) == before.lease(caller, stand_in)
+          or after.ends_on_time(caller, stand_in, tx.now, cooling)
       }
     }
   }

@@ -20,9 +20,9 @@ fn leased(trip: grant.TripId, callee: Str, free_at: Moment?) -> State {
   state
 }
 
-fn granted_to(rider: Str) -> State {
+fn granted_to(rider: Str, ending: grant.Ending? = none) -> State {
   var state = State {}
-  state.grants.put("t1", Grant { rider: real(rider), driver: real(dan) })
+  state.grants.put("t1", Grant { rider: real(rider), driver: real(dan), ending })
   state
 }
 
@@ -42,3 +42,9 @@ test "a cooling period isn't cut short" {
 test "a grant stays with its rider" { expect not is_allowed(granted_to(ann), granted_to(bea)) }
 
 test "an open grant isn't removed" { expect not is_allowed(granted_to(ann), State {}) }
+
+test "a closed grant is only removed once its retention has ended" {
+  closed = grant.Ending { closes_at: noon - 1h, forget_at: noon, is_reopened: false }
+  expect is_allowed(granted_to(ann, closed), State {})
+  expect not is_allowed(granted_to(ann, grant.Ending { ..closed, forget_at: noon + 1ms }), State {})
+}
