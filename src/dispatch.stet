@@ -1,15 +1,16 @@
-// The routes that dispatch calls. Their replies hold no real number.
-import error
+// The routes that dispatch calls. replies.stet makes their replies, which hold no real number.
+import error { Error }
 import json { Json }
 import settings
 import server/http { Request, Response }
+import server/saved_state { Database }
 import server/verbs { Verbs }
 import ./callers { Dispatch }
-import ./exchange { Refusal }
-import ./grant { TripId, View }
+import ./grant { TripId }
 import ./numbers { RealNumber }
 import ./policy { Policy }
-import ./state { database }
+import ./replies { Command }
+import ./state { State, database }
 
 pub fn add_routes(edit router: http.Router<Text>) {
   router.write("PUT /grants/:trip", open_grant)
@@ -22,78 +23,50 @@ pub fn add_routes(edit router: http.Router<Text>) {
 data Parties is Json { rider: RealNumber, driver: RealNumber }
 
 fn open_grant(by: Dispatch, request: Request, trip: TripId, parties: Parties) -> Response {
-  database.write(request, by.caller, (state, tx) => {
-    policy = current_policy()
-    status: u16 = if state.grants.has(trip) { 200 } else { 201 }
-    grant = exchange.open_grant(
-      edit state,
-      policy,
-      trip,
-      parties.rider,
-      parties.driver,
-      tx.now,
-    ) catch refusal {
-      fail refused(refusal)
-    }
-
-    http.json_of(status, grant.view(trip, tx.now))
-  })
+  save(by, request, trip, :open_grant(parties.rider, parties.driver))
 }
 
-fn show_grant(_: Dispatch, request: Request, trip: TripId) -> View {
-  grant = database.read(request, state => state.grants.get(trip)) else fail refused(:no_grant)
-  grant.view(trip, Clock.now())
+fn show_grant(_: Dispatch, trip: TripId) -> Response {
+  claim if fails Error(failure) {
+    any replies.show failed Error(refusal) { identical(failure, refusal) }
+  }
+
+  replies.show(database.state(), trip, Clock.now())
 }
 
 data NewDriver is Json { driver: RealNumber }
 
 fn change_driver(by: Dispatch, request: Request, trip: TripId, new: NewDriver) -> Response {
-  database.write(request, by.caller, (state, tx) => {
-    policy = current_policy()
-    tx.allow_when_full()  // Cutting the old driver off may use the store's reserve.
-    grant = exchange.change_driver(edit state, policy, trip, new.driver, tx.now) catch refusal {
-      fail refused(refusal)
-    }
-
-    http.json_of(200, grant.view(trip, tx.now))
-  })
+  save(by, request, trip, :change_driver(new.driver))
 }
 
 fn end_trip(by: Dispatch, request: Request, trip: TripId) -> Response {
-  database.write(request, by.caller, (state, tx) => {
-    policy = current_policy()
-    tx.allow_when_full()  // Cutting people off may use the store's reserve.
-    grant = exchange.end_trip(edit state, policy, trip, tx.now) catch refusal {
-      fail refused(refusal)
-    }
-
-    http.json_of(200, grant.view(trip, tx.now))
-  })
+  save(by, request, trip, :end_trip)
 }
 
 fn reopen(by: Dispatch, request: Request, trip: TripId) -> Response {
-  database.write(request, by.caller, (state, tx) => {
-    policy = current_policy()
-    grant = exchange.reopen(edit state, policy, trip, tx.now) catch refusal {
-      fail refused(refusal)
-    }
-
-    http.json_of(200, grant.view(trip, tx.now))
-  })
+  save(by, request, trip, :reopen)
 }
 
-// Call this inside the change, where a proof knows that the store's rules see the same periods.
-fn current_policy() -> Policy { settings.Given<Policy>.get().with_pool_rotated() }
-
-fn refused(refusal: Refusal) -> error.Error {
-  code: error.Sentence = "{refusal}"
-  match refusal {
-    :same_person => error.new(422, "The rider and the driver have the same number.", code)
-    :party_is_stand_in => error.new(422, "A party's number is one of the stand-ins.", code)
-    :no_grant => error.new(404, "This trip has no grant.", code)
-    :trip_ended => error.conflict("This trip has ended.", code)
-    :trip_not_ended => error.conflict("This trip hasn't ended.", code)
-    :no_number_free => error.conflict("No stand-in is free for both parties.", code)
-    :grant_exists => error.conflict("This trip already has a grant, for other people.", code)
+fn save(by: Dispatch, request: Request, trip: TripId, command: Command) -> Response {
+  claim if fails Error(failure) {
+    any Database<State>.write failed Error(refusal) { identical(failure, refusal) }
   }
+
+  database.write(request, by.caller, (state, tx) => {
+    claim if succeeds {
+      last replies.carry_out returned reply and identical(result, reply)
+    }
+
+    claim if fails Error(failure) {
+      any replies.carry_out failed Error(refusal) { identical(failure, refusal) }
+    }
+
+    // Read this inside the change, where a proof knows that the store's rules see the same periods.
+    policy = settings.Given<Policy>.get().with_pool_rotated()
+
+    // Cutting people off may use the store's reserve.
+    if command is :change_driver(_) | :end_trip { tx.allow_when_full() }
+    replies.carry_out(edit state, policy, trip, command, tx.now)
+  })
 }

@@ -6,15 +6,37 @@ import settings
 import system
 import server/config
 import server/http
-import server/saved_state
+import server/saved_state { Database }
 import ./callers { Tokens }
 import ./calls
 import ./dispatch
 import ./guarantees
 import ./policy { Policy }
-import ./state { database }
+import ./replies
+import ./state { State, database }
+
+// No route makes a reply of its own, so the claims in replies.stet and calls.stet cover what's
+// sent.
+claim before http.route_answers(_, _, answer) inside http.run_route {
+  if answer is :passed(sent) {
+    (any replies.show returned reply { identical(sent, reply) })
+      or (any calls.connect returned reply { identical(sent, reply) })
+      or (any Database<State>.write returned reply { identical(sent, reply) })
+  }
+}
+
+claim never uses Database.write except [dispatch.save]
 
 fn add_routes(edit router: http.Router<Text>) {
+  // Only these see the stored data, and the first three claim that they add no refusal of their
+  // own.
+  claim never uses saved_state.Store except [
+    dispatch.save,
+    dispatch.show_grant,
+    calls.route,
+    state.add_cleanup,
+  ]
+
   dispatch.add_routes(edit router)
   calls.add_routes(edit router)
   state.add_cleanup(edit router)

@@ -1,0 +1,72 @@
+// Every reply and refusal that dispatch gets about a grant. Nothing here uses a port.
+import error
+import server/http { Response }
+import ./exchange { Refusal }
+import ./grant { TripId }
+import ./numbers { RealNumber }
+import ./policy { Policy }
+import ./state { State }
+
+pub type Command =
+  | open_grant(rider: RealNumber, driver: RealNumber)
+  | change_driver(RealNumber)
+  | end_trip
+  | reopen
+
+pub fn carry_out(
+  edit state: State,
+  policy: Policy,
+  trip: TripId,
+  command: Command,
+  now: Moment,
+) -> Response {
+  claim if succeeds { shows_grant(result, state, trip, now) }
+  claim if fails error.Error(failure) { is_fixed_refusal(failure) }
+
+  status: http.Success = if state.grants.has(trip) { 200 } else { 201 }
+  grant = match command {
+    :open_grant(rider, driver) => exchange.open_grant(edit state, policy, trip, rider, driver, now)
+    :change_driver(driver) => exchange.change_driver(edit state, policy, trip, driver, now)
+    :end_trip => exchange.end_trip(edit state, policy, trip, now)
+    :reopen => exchange.reopen(edit state, policy, trip, now)
+  } catch refusal {
+    fail refused(refusal)
+  }
+
+  http.json_of(status, grant.view(trip, now))
+}
+
+pub fn show(state: State, trip: TripId, now: Moment) -> Response {
+  claim succeeds == (state.grants.row(trip) is not none)
+  claim if succeeds { shows_grant(result, state, trip, now) }
+  claim if fails error.Error(failure) { is_fixed_refusal(failure) }
+
+  grant = state.grants.get(trip) else fail refused(:no_grant)
+  http.json_of(200, grant.view(trip, now))
+}
+
+// The whole reply, with its headers, is made from the view of the trip's saved grant.
+// guarantees.stet proves that a view tells nothing of the parties.
+spec fn shows_grant(reply: Response, state: State, trip: TripId, now: Moment) -> Bool {
+  state.grants.row(trip) is some(grant)
+    and (identical(reply, http.json_of(200, grant.view(trip, now)))
+      or identical(reply, http.json_of(201, grant.view(trip, now))))
+}
+
+// It's one of a few errors that are the same for every request and every state.
+spec fn is_fixed_refusal(failure: error.Error) -> Bool {
+  any refusal in Refusal.all { identical(failure, refused(refusal)) }
+}
+
+fn refused(refusal: Refusal) -> error.Error {
+  code: error.Sentence = "{refusal}"
+  match refusal {
+    :same_person => error.new(422, "The rider and the driver have the same number.", code)
+    :party_is_stand_in => error.new(422, "A party's number is one of the stand-ins.", code)
+    :no_grant => error.new(404, "This trip has no grant.", code)
+    :trip_ended => error.conflict("This trip has ended.", code)
+    :trip_not_ended => error.conflict("This trip hasn't ended.", code)
+    :no_number_free => error.conflict("No stand-in is free for both parties.", code)
+    :grant_exists => error.conflict("This trip already has a grant, for other people.", code)
+  }
+}
