@@ -47,6 +47,9 @@ pub fn Policy.lends(self, number: RealNumber) -> Bool {
 // Numbers are tried in the pool's order. Starting each search at a random place spreads the calls
 // over the pool, and makes it rare to get a number back the moment that it has cooled.
 pub fn Policy.with_pool_rotated(self) -> Policy {
+  claim is_permutation(result.pool, @pool)
+  claim result == Policy { ..self, pool: result.pool }
+
   first = Random.below(@pool.size)
   Policy { ..self, pool: @pool[first..] + @pool[..first] }
 }

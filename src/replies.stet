@@ -23,6 +23,20 @@ pub fn carry_out(
   claim if succeeds { shows_grant(result, state, trip, now) }
   claim if fails error.Error(failure) { is_fixed_refusal(failure) }
 
+  // The exchange is given the command as it came, and nothing else can refuse it.
+  claim match command {
+    :open_grant(rider, driver) => exchange.open_grant(_, policy, trip, rider, driver, now) called
+    :change_driver(driver) => exchange.change_driver(_, policy, trip, driver, now) called
+    :end_trip => exchange.end_trip(_, policy, trip, now) called
+    :reopen => exchange.reopen(_, policy, trip, now) called
+  }
+
+  claim fails
+    == (exchange.open_grant failed
+      or exchange.change_driver failed
+      or exchange.end_trip failed
+      or exchange.reopen failed)
+
   status: http.Success = if state.grants.has(trip) { 200 } else { 201 }
   grant = match command {
     :open_grant(rider, driver) => exchange.open_grant(edit state, policy, trip, rider, driver, now)
