@@ -1,6 +1,7 @@
 // Runs generated actions on the server and on a plain model of the spec. The model keeps every
 // conversation that there has ever been, and has no leases.
-import server/scenarios { Reply, move_clock, power_loss, start, wait }
+import time
+import server/scenarios { Reply, checkpoint, move_clock, power_loss, start, wait }
 import ./main
 import ./scene { ann, bea, blue, dan, eli, red, refusal, usual_settings }
 
@@ -31,24 +32,60 @@ const pool: List<Text> = [red, blue]
 // The model's time is in hours.
 const periods: List<Text> = ["LINGER=1h", "COOLING=2h", "REOPEN_FOR=3h", "RETENTION=5h"]
 
+// `shown` is `closes_at` as the server gave it, since its clock also counts the scene's seconds.
+data Ending { closes_at: Int, shown: Text, is_reopened: Bool }
+
 data Conversation {
   trip: Trip,
   rider: Person,
   driver: Person,
-  stand_in: Text?,
-  stops_at: Int? = none,
+  stand_in: Text? = none,
+  ending: Ending? = none,
+  cools_at: Int? = none,
+  forget_at: Int? = none,
 }
 
 fn Conversation.other(self, person: Person) -> Person? {
   if person == @rider { @driver } else if person == @driver { @rider } else { none }
 }
 
+fn has_come(hour: Int?, now: Int) -> Bool { hour is some(due) and due <= now }
+
+fn Conversation.is_closed(self, now: Int) -> Bool { has_come(@ending?.closes_at, now) }
+
+fn Conversation.status(self, now: Int) -> Str {
+  if @is_closed(now) { return "closed" }
+  if @stand_in is none { return "needs_number" }
+  ending = @ending else return "active"
+  if ending.is_reopened { "reopened" } else { "lingering" }
+}
+
+fn quoted(text: Text?) -> Text {
+  if text is some(words) { "\"{words}\"" } else { "null" }
+}
+
 type Model { now: Int = 0, current: Map<Trip, Conversation> = Map(), past: List<Conversation> = [] }
+
+// Compares the whole body, so a field that's added or left out is noticed too.
+fn Model.expect_grant(self, reply: Reply, status: Int, trip: Trip) {
+  known = @current.get(trip) else return expect_refusal(reply, "404 no_grant")
+  stand_in = if known.is_closed(@now) { none } else { known.stand_in }
+  fields = [
+    "\"trip\":\"{trip.name}\"",
+    "\"status\":\"{known.status(@now)}\"",
+    "\"stand_in\":{quoted(stand_in)}",
+    "\"closes_at\":{quoted(known.ending?.shown)}",
+  ]
+
+  expect reply.status() == status
+  expect reply.body == "\{{fields.join(",")}}"
+}
+
+fn expect_refusal(reply: Reply, expected: Str) { expect refusal(reply) == expected }
 
 fn Model.is_free(self, wanted: Conversation, stand_in: Text) -> Bool {
   (@past + @current.values()).all(earlier => {
-    if earlier.stand_in != stand_in { return true }
-    if earlier.stops_at is some(time) and time + 2 <= @now { return true }
+    if earlier.stand_in != stand_in or has_come(earlier.cools_at, @now) { return true }
     [wanted.rider, wanted.driver].all(person => {
       other = earlier.other(person) else return true
       earlier.trip == wanted.trip and wanted.other(person) == other
@@ -66,57 +103,73 @@ fn chosen(reply: Reply, free: [Text]) -> Text {
   reply.text_at("stand_in")
 }
 
-fn expect_refusal(reply: Reply, expected: Str) { expect refusal(reply) == expected }
+// Returns the reply's `closes_at`, which has to be this many hours after the request was served.
+fn closing_time(reply: Reply, sent_at: Int, hours: Int) -> Text {
+  shown = reply.text_at("closes_at")
+  closes_at = time.parse(shown) else panic("closes_at is a time")
+  expect sent_at <= (closes_at - 1h * hours).ms() <= checkpoint().at
+  shown
+}
+
+fn Model.ended(self, known: Conversation, ending: Ending) -> Conversation {
+  Conversation { ..known, ending, cools_at: ending.closes_at + 2, forget_at: ending.closes_at + 5 }
+}
 
 fn Model.ask(edit self, trip: Trip, rider: Person, driver: Person) {
   reply = scene.ask(trip.name, rider.number, driver.number)
   if @current.get(trip) is some(known) {
-    expect reply.status() == if known.rider == rider and known.driver == driver { 200 } else { 409 }
-    return
+    if known.rider == rider and known.driver == driver { return @expect_grant(reply, 200, trip) }
+    return expect_refusal(reply, "409 grant_exists")
   }
 
   if rider == driver { return expect_refusal(reply, "422 same_person") }
-  wanted = Conversation { trip, rider, driver, stand_in: none }
+  wanted = Conversation { trip, rider, driver }
   free = @free_numbers(wanted)
   if free.is_empty() { return expect_refusal(reply, "409 no_number_free") }
   @current[trip] = Conversation { ..wanted, stand_in: chosen(reply, free) }
+  @expect_grant(reply, 201, trip)
 }
 
 fn Model.change(edit self, trip: Trip, driver: Person) {
   reply = scene.change_driver(trip.name, driver.number)
   known = @current.get(trip) else return expect_refusal(reply, "404 no_grant")
-  if known.stops_at is not none { return expect_refusal(reply, "409 trip_ended") }
+  if known.ending is not none { return expect_refusal(reply, "409 trip_ended") }
   if known.rider == driver { return expect_refusal(reply, "422 same_person") }
-  if known.driver == driver and known.stand_in is some(stand_in) {
-    expect reply.text_at("stand_in") == stand_in
-    return
+  if known.driver != driver or known.stand_in is none {
+    var wanted = Conversation { trip, rider: known.rider, driver }
+    free = @free_numbers(wanted)
+    if not free.is_empty() { wanted.stand_in = chosen(reply, free) }
+    @past.push(Conversation { ..known, cools_at: @now + 2 })
+    @current[trip] = wanted
   }
 
-  @past.push(Conversation { ..known, stops_at: @now })
-  var wanted = Conversation { ..known, driver, stand_in: none }
-  free = @free_numbers(wanted)
-  expect reply.text_at("status") == if free.is_empty() { "needs_number" } else { "active" }
-  if not free.is_empty() { wanted.stand_in = chosen(reply, free) }
-  @current[trip] = wanted
+  @expect_grant(reply, 200, trip)
 }
 
 fn Model.end(edit self, trip: Trip) {
+  sent_at = checkpoint().at
   reply = scene.end(trip.name)
-  edit known = @current.get(trip) else return expect_refusal(reply, "404 no_grant")
-  expect reply.status() == 200
-  if known.stops_at is none { known.stops_at = @now + 1 }
+  if @current.get(trip) is some(known) and known.ending is none {
+    shown = closing_time(reply, sent_at, 1)
+    @current[trip] = @ended(known, Ending { closes_at: @now + 1, shown, is_reopened: false })
+  }
+
+  @expect_grant(reply, 200, trip)
 }
 
 fn Model.reopen(edit self, trip: Trip) {
+  sent_at = checkpoint().at
   reply = scene.reopen(trip.name)
   known = @current.get(trip) else return expect_refusal(reply, "404 no_grant")
-  if known.stops_at is none { return expect_refusal(reply, "409 trip_not_ended") }
+  if known.ending is none { return expect_refusal(reply, "409 trip_not_ended") }
   free = @free_numbers(known)
   if free.is_empty() { return expect_refusal(reply, "409 no_number_free") }
   stand_in = chosen(reply, free)
   if known.stand_in is some(last) and free.has(last) { expect stand_in == last }
+  ending = Ending { closes_at: @now + 3, shown: closing_time(reply, sent_at, 3), is_reopened: true }
   @past.push(known)
-  @current[trip] = Conversation { ..known, stand_in, stops_at: @now + 3 }
+  @current[trip] = @ended(Conversation { ..known, stand_in }, ending)
+  @expect_grant(reply, 200, trip)
 }
 
 fn Model.pass(edit self, hours: Hours) {
@@ -124,11 +177,11 @@ fn Model.pass(edit self, hours: Hours) {
   wait(3s)  // for the cleanup to notice
   now = @now + hours
   @now = now
-  @current.retain((_, known) => not (known.stops_at is some(time) and time + 5 <= now))
+  @current.retain((_, known) => not has_come(known.forget_at, now))
 }
 
 fn Model.check_every_call(self) {
-  live = @current.values().filter(known => not (known.stops_at is some(time) and time <= @now))
+  live = @current.values().filter(known => not known.is_closed(@now))
   for caller in Person.all {
     for stand_in in pool {
       callees =
@@ -138,6 +191,10 @@ fn Model.check_every_call(self) {
         == callees.first().map(callee => "{callee.number}")
     }
   }
+}
+
+fn Model.check_every_grant(self) {
+  for trip in Trip.all { @expect_grant(scene.show(trip.name), 200, trip) }
 }
 
 test "the server agrees with a plain list of conversations" (actions: Actions) {
@@ -163,6 +220,7 @@ test "the server agrees with a plain list of conversations" (actions: Actions) {
       }
 
       model.check_every_call()
+      model.check_every_grant()
     }
   })
 }
