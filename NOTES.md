@@ -16,7 +16,7 @@
 
 ## Other rules
 - A person is their phone number, so someone who both rides and drives has one set of stand-ins.
-- A number starts to cool when it stops working: when its grant closes, or when the driver is replaced.
+- A number starts to cool when it stops working: when its grant closes, or when the driver is replaced. If a reopening moves an open grant to another number, the old one stops at once, but cools from when the grant was to close.
 - The same two people on the same trip are one conversation. They may get its number back while it cools, on a reopening or when a replaced driver returns.
 - A grant stays open until dispatch ends its trip, however long that takes.
 - Ending a trip again changes nothing, even once it has been reopened. Reopening again extends the time.
@@ -26,6 +26,7 @@
 - Every call that leads nowhere gets the same `no_route`, whatever the reason.
 - A number that's taken out of `POOL` keeps working for its open grants, but isn't picked again, even for a reopening.
 - A number that's in `POOL` can't join a trip, as its rider or its driver. If a party's number is put there later, their trip goes on as usual, and that number is never its stand-in.
-- A changed period applies to later endings, reopenings and changes of driver. Times that are saved stay as they are.
+- A changed period applies to later endings, reopenings and changes of driver. Times that are saved stay as they are, except that a conversation that gets its number back starts to cool afresh when it next stops.
+- A number goes on cooling after its grant is forgotten.
 - A token that's in both lists counts only as dispatch's.
 - Time is the machine's clock. Setting it back can make a closed grant work again, but only if neither party has since been lent its number for something else.

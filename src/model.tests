@@ -14,6 +14,21 @@ table Person | number: Str {
   d          | eli
 }
 
+// What an operator may restart with. One pool has a person's own number in it.
+table Pool      | numbers: List<Text> {
+  both          | [red, blue]
+  only_red      | [red]
+  only_blue     | [blue]
+  with_a_person | [bea, red, blue]
+}
+
+// The model's time is in hours.
+table Periods | linger: Int | cooling: Int | reopen_for: Int | retention: Int {
+  usual       | 1           | 2            | 3               | 5
+  short       | 0           | 0            | 1               | 1
+  long        | 4           | 6            | 1               | 2
+}
+
 type Trip = first | second | third
 type Hours = Int where 1 <= it <= 3
 
@@ -24,13 +39,9 @@ type Action =
   | reopen(Trip)
   | pass(Hours)
   | crash
+  | restart(Pool, Periods)
 
 type Actions = List<Action> where it.size <= 30
-
-const pool: List<Text> = [red, blue]
-
-// The model's time is in hours.
-const periods: List<Text> = ["LINGER=1h", "COOLING=2h", "REOPEN_FOR=3h", "RETENTION=5h"]
 
 // `shown` is `closes_at` as the server gave it, since its clock also counts the scene's seconds.
 data Ending { closes_at: Int, shown: Text, is_reopened: Bool }
@@ -64,7 +75,25 @@ fn quoted(text: Text?) -> Text {
   if text is some(words) { "\"{words}\"" } else { "null" }
 }
 
-type Model { now: Int = 0, current: Map<Trip, Conversation> = Map(), past: List<Conversation> = [] }
+type Model {
+  pool: Pool = :both,
+  periods: Periods = :usual,
+  now: Int = 0,
+  current: Map<Trip, Conversation> = Map(),
+  past: List<Conversation> = [],
+}
+
+fn Model.settings(self) -> List<Text> {
+  [
+    "POOL={@pool.numbers.join(",")}",
+    "LINGER={@periods.linger}h",
+    "COOLING={@periods.cooling}h",
+    "REOPEN_FOR={@periods.reopen_for}h",
+    "RETENTION={@periods.retention}h",
+  ]
+}
+
+fn Model.is_in_pool(self, person: Person) -> Bool { @pool.numbers.has(person.number) }
 
 // Compares the whole body, so a field that's added or left out is noticed too.
 fn Model.expect_grant(self, reply: Reply, status: Int, trip: Trip) {
@@ -84,6 +113,7 @@ fn Model.expect_grant(self, reply: Reply, status: Int, trip: Trip) {
 fn expect_refusal(reply: Reply, expected: Str) { expect refusal(reply) == expected }
 
 fn Model.is_free(self, wanted: Conversation, stand_in: Text) -> Bool {
+  if stand_in == wanted.rider.number or stand_in == wanted.driver.number { return false }
   (@past + @current.values()).all(earlier => {
     if earlier.stand_in != stand_in or has_come(earlier.cools_at, @now) { return true }
     [wanted.rider, wanted.driver].all(person => {
@@ -94,7 +124,7 @@ fn Model.is_free(self, wanted: Conversation, stand_in: Text) -> Bool {
 }
 
 fn Model.free_numbers(self, wanted: Conversation) -> List<Text> {
-  pool.filter(stand_in => @is_free(wanted, stand_in))
+  @pool.numbers.filter(stand_in => @is_free(wanted, stand_in))
 }
 
 // The server may pick any number that's free.
@@ -112,7 +142,23 @@ fn closing_time(reply: Reply, sent_at: Int, hours: Int) -> Text {
 }
 
 fn Model.ended(self, known: Conversation, ending: Ending) -> Conversation {
-  Conversation { ..known, ending, cools_at: ending.closes_at + 2, forget_at: ending.closes_at + 5 }
+  Conversation {
+    ..known,
+    ending,
+    cools_at: ending.closes_at + @periods.cooling,
+    forget_at: ending.closes_at + @periods.retention,
+  }
+}
+
+// A conversation that gets its number back hasn't stopped after all, so it cools from its next end.
+fn Model.begin(edit self, take next: Conversation) {
+  @past.retain(earlier => {
+    earlier.trip != next.trip
+      or earlier.stand_in != next.stand_in
+      or earlier.other(next.rider) != next.driver
+  })
+
+  @current[next.trip] = next
 }
 
 fn Model.ask(edit self, trip: Trip, rider: Person, driver: Person) {
@@ -123,10 +169,14 @@ fn Model.ask(edit self, trip: Trip, rider: Person, driver: Person) {
   }
 
   if rider == driver { return expect_refusal(reply, "422 same_person") }
+  if @is_in_pool(rider) or @is_in_pool(driver) {
+    return expect_refusal(reply, "422 party_is_stand_in")
+  }
+
   wanted = Conversation { trip, rider, driver }
   free = @free_numbers(wanted)
   if free.is_empty() { return expect_refusal(reply, "409 no_number_free") }
-  @current[trip] = Conversation { ..wanted, stand_in: chosen(reply, free) }
+  @begin(Conversation { ..wanted, stand_in: chosen(reply, free) })
   @expect_grant(reply, 201, trip)
 }
 
@@ -135,12 +185,16 @@ fn Model.change(edit self, trip: Trip, driver: Person) {
   known = @current.get(trip) else return expect_refusal(reply, "404 no_grant")
   if known.ending is not none { return expect_refusal(reply, "409 trip_ended") }
   if known.rider == driver { return expect_refusal(reply, "422 same_person") }
+  if known.driver != driver and @is_in_pool(driver) {
+    return expect_refusal(reply, "422 party_is_stand_in")
+  }
+
   if known.driver != driver or known.stand_in is none {
     var wanted = Conversation { trip, rider: known.rider, driver }
     free = @free_numbers(wanted)
     if not free.is_empty() { wanted.stand_in = chosen(reply, free) }
-    @past.push(Conversation { ..known, cools_at: @now + 2 })
-    @current[trip] = wanted
+    @past.push(Conversation { ..known, cools_at: @now + @periods.cooling })
+    @begin(wanted)
   }
 
   @expect_grant(reply, 200, trip)
@@ -150,8 +204,9 @@ fn Model.end(edit self, trip: Trip) {
   sent_at = checkpoint().at
   reply = scene.end(trip.name)
   if @current.get(trip) is some(known) and known.ending is none {
-    shown = closing_time(reply, sent_at, 1)
-    @current[trip] = @ended(known, Ending { closes_at: @now + 1, shown, is_reopened: false })
+    shown = closing_time(reply, sent_at, @periods.linger)
+    @current[trip] =
+      @ended(known, Ending { closes_at: @now + @periods.linger, shown, is_reopened: false })
   }
 
   @expect_grant(reply, 200, trip)
@@ -161,14 +216,20 @@ fn Model.reopen(edit self, trip: Trip) {
   sent_at = checkpoint().at
   reply = scene.reopen(trip.name)
   known = @current.get(trip) else return expect_refusal(reply, "404 no_grant")
-  if known.ending is none { return expect_refusal(reply, "409 trip_not_ended") }
+  ended = known.ending else return expect_refusal(reply, "409 trip_not_ended")
   free = @free_numbers(known)
   if free.is_empty() { return expect_refusal(reply, "409 no_number_free") }
   stand_in = chosen(reply, free)
   if known.stand_in is some(last) and free.has(last) { expect stand_in == last }
-  ending = Ending { closes_at: @now + 3, shown: closing_time(reply, sent_at, 3), is_reopened: true }
+
+  var ending = Ending { ..ended, is_reopened: true }
+  if ended.closes_at <= @now + @periods.reopen_for {
+    ending.closes_at = @now + @periods.reopen_for
+    ending.shown = closing_time(reply, sent_at, @periods.reopen_for)
+  }
+
   @past.push(known)
-  @current[trip] = @ended(Conversation { ..known, stand_in }, ending)
+  @begin(@ended(Conversation { ..known, stand_in }, ending))
   @expect_grant(reply, 200, trip)
 }
 
@@ -177,13 +238,16 @@ fn Model.pass(edit self, hours: Hours) {
   wait(3s)  // for the cleanup to notice
   now = @now + hours
   @now = now
+
+  // A forgotten grant's number may still be cooling.
+  @past.append(@current.values().filter(known => has_come(known.forget_at, now)))
   @current.retain((_, known) => not has_come(known.forget_at, now))
 }
 
 fn Model.check_every_call(self) {
   live = @current.values().filter(known => not known.is_closed(@now))
   for caller in Person.all {
-    for stand_in in pool {
+    for stand_in in Pool.with_a_person.numbers {
       callees =
         live.filter(known => known.stand_in == stand_in).filter_map(known => known.other(caller))
       expect callees.size <= 1
@@ -197,9 +261,8 @@ fn Model.check_every_grant(self) {
   for trip in Trip.all { @expect_grant(scene.show(trip.name), 200, trip) }
 }
 
-test "the server agrees with a plain list of conversations" (actions: Actions) {
-  set_time_limit(120s)
-  scenarios.run(main.main, settings: usual_settings + periods, () => {
+fn agrees_with_model(actions: [Action]) {
+  scenarios.run(main.main, settings: usual_settings + Model {}.settings(), () => {
     // Starting with a busy driver lets even a few actions run the pool out.
     var model = Model {}
     model.ask(:first, :a, :c)
@@ -217,10 +280,37 @@ test "the server agrees with a plain list of conversations" (actions: Actions) {
           power_loss()
           start([])
         }
+        :restart(pool, periods) => {
+          model.pool = pool
+          model.periods = periods
+          start(model.settings())
+        }
       }
 
       model.check_every_call()
       model.check_every_grant()
     }
   })
+}
+
+test "the server agrees with a plain list of conversations" (actions: Actions) {
+  set_time_limit(120s)
+  agrees_with_model(actions)
+}
+
+// Generated actions seldom come back to a number just as it's freed, so this asks every hour.
+test "the server agrees with the model on what happens after any change of settings" {
+  set_time_limit(120s)
+  var actions: List<Action> = [
+    :restart(each(Pool.all), each(Periods.all)),
+    :reopen(:first),
+    :change(:second, :d),
+    :end(:second),
+  ]
+
+  for _ in 0..10 {
+    actions.extend([:pass(1), :ask(:third, :a, :d), :ask(:third, :d, :c), :change(:third, :c)])
+  }
+
+  agrees_with_model(actions)
 }
