@@ -3,6 +3,7 @@ import server/scenarios {
   anonymous, checkpoint, power_loss, run_command, set_disk_fault, kill, move_clock, start,
   stored_rows, wait,
 }
+import server/two_worlds
 import ./scene {
   ann, are_connected, reopen, change_driver, are_cut_off, end, show, blue, dial, dispatch_token,
   dispatcher, phone_system, reached, ask, bea, bearer, dan, eli, granted, parties, red, refusal,
@@ -325,6 +326,36 @@ test "when a reopening and a new trip race for one number, only one gets it" {
   })
 }
 
+test "when two new drivers and an ending race, the rider is left with just the grant's driver" {
+  with_server(() => {
+    first = granted("t1", ann, dan)
+    (to_eli, to_bea, ended) = simulate(only: [], () => {
+      tasks.all(() => change_driver("t1", eli), () => change_driver("t1", bea), () => end("t1"))
+    })
+
+    expect ended.status() == 200 and show("t1").body == ended.body
+    moved = [to_eli, to_bea].count(reply => reply.status() == 200)
+    expect [to_eli, to_bea].all(
+      reply => reply.status() == 200 or refusal(reply) == "409 trip_ended"
+    )
+
+    // The pool has a number for one new driver, so a second is left with none.
+    driver: Text? = match moved {
+      0 => dan
+      1 => if to_eli.status() == 200 { eli } else { bea }
+      else => none
+    }
+
+    for stand_in in [red, blue] {
+      is_live = driver is not none and (stand_in == first) == (moved == 0)
+      expect reached(ann, stand_in) == if is_live { driver } else { none }
+      for caller in [dan, eli, bea] {
+        expect (reached(caller, stand_in) is not none) == (is_live and driver == caller)
+      }
+    }
+  })
+}
+
 test "on a full disk, calls are still routed, and writes are refused until there's room" {
   with_server(() => {
     stand_in = granted("t1", ann, dan)
@@ -362,6 +393,28 @@ test "no real number reaches dispatch or the log" {
       expect not replies.any(reply => reply.contains(number[1..]))
       expect since.places_reached(number[1..]).is_empty()
     }
+  })
+}
+
+test "nothing that dispatch passes on depends on who the driver is" {
+  two_worlds.run(with_server, worlds => {
+    // This stands for whoever is shown dispatch's replies, but wasn't told the driver's number.
+    onlooker = bearer("onlooker", dispatch_token)
+    _ = worlds.secretly_either(
+      owner: phone_system(),
+      outsiders: [onlooker],
+      () => ask("t1", ann, dan),
+      () => ask("t1", ann, eli),
+    )
+
+    stand_in = onlooker.get("/grants/t1").text_at("stand_in")
+    expect reached(ann, stand_in) is not none
+    expect refusal(onlooker.put("/grants/t1", parties(ann, bea))) == "409 grant_exists"
+    expect refusal(onlooker.post("/grants/t1/reopen", "")) == "409 trip_not_ended"
+    expect refusal(dial(onlooker, ann, stand_in)) == "403 forbidden"
+    expect onlooker.put("/grants/t1/driver", `{"driver":"+14155550102"}`).status() == 200
+    expect onlooker.post("/grants/t1/end", "").status() == 200
+    expect onlooker.post("/grants/t1/reopen", "").status() == 200
   })
 }
 
