@@ -66,7 +66,7 @@ pub fn open_grant(
       and result.stand_in is some(number)
       and policy.pool.has(number)
   } else {
-    (fails :no_number_free) and has_run_out(old state, policy.pool, rider, driver, now)
+    (fails :no_number_free) and has_run_out(old state, policy.pool, trip, rider, driver, now)
   }
 
   if state.grants.get(trip) is some(existing) {
@@ -112,7 +112,7 @@ pub fn change_driver(
         and (if result.stand_in is some(number) {
           policy.pool.has(number)
         } else {
-          has_run_out(old state, policy.pool, was.rider, driver, now)
+          has_run_out(old state, policy.pool, trip, was.rider, driver, now)
         })
     }
   } else {
@@ -191,7 +191,8 @@ pub fn reopen(edit state: State, policy: Policy, trip: TripId, now: Moment) -> G
           and again.forget_at == again.closes_at + policy.retention
           and again.is_reopened
       } else {
-        (fails :no_number_free) and has_run_out(old state, policy.pool, was.rider, was.driver, now)
+        (fails :no_number_free)
+          and has_run_out(old state, policy.pool, trip, was.rider, was.driver, now)
       }
     } else {
       fails :trip_not_ended
@@ -230,23 +231,27 @@ spec fn is_in_pool(number: RealNumber, pool: [StandIn]) -> Bool {
   any stand_in in pool { RealNumber.parse(stand_in) == number }
 }
 
-// Each number in the pool is in use or cooling for one of the parties, or is one's own number.
+// Each number in the pool is in use or cooling for another conversation of one of the parties, or
+// is one's own number.
 spec fn has_run_out(
   state: State,
   pool: [StandIn],
+  trip: TripId,
   rider: RealNumber,
   driver: RealNumber,
   now: Moment,
 ) -> Bool {
   every stand_in in pool {
-    is_busy(state.lease(rider, stand_in), now)
-      or is_busy(state.lease(driver, stand_in), now)
+    is_busy(state.lease(rider, stand_in), trip, driver, now)
+      or is_busy(state.lease(driver, stand_in), trip, rider, now)
       or not hides(stand_in, rider, driver)
   }
 }
 
-spec fn is_busy(found: Lease?, now: Moment) -> Bool {
-  found is some(held) and not (held.free_at is some(time) and time <= now)
+spec fn is_busy(found: Lease?, trip: TripId, other: RealNumber, now: Moment) -> Bool {
+  found is some(held)
+    and (held.trip != trip or held.callee != other)
+    and not (held.free_at is some(time) and time <= now)
 }
 
 // Prefers the number that the grant last had, since that's in both parties' call histories.
