@@ -4,6 +4,8 @@
 - **Should a rider keep the same stand-in when the driver changes?** Here they get another. Keeping it would make one number lead to a second person with no cooling period between, so a rider who rang the first driver back would reach the second. Dispatch has to show the new number to both parties.
 - **May the same rider and driver share a stand-in across two trips?** Here they may not. The spec says both "using with someone else" and "isn't reused for the same caller", and the stricter reading meets both.
 - **What if no number is free for a new driver?** Here the change is still made, so that the replaced driver is cut off. The grant then has no number until dispatch sends the change again and one is free.
+- **Should a replaced driver be cut off if the new driver's number is invalid?** Here a change to the rider's number, or to one in `POOL`, is refused whole, so the old driver stays connected until dispatch sends a valid one or ends the trip.
+- **Should the server refuse to start if `POOL` has a saved party's number?** Here it starts, since that would stop every call. The number is then public like any stand-in, so it may be shown to someone who once rode or drove with its owner.
 - **How long are the periods?** The spec gives none, so they're settings, and README.md has the defaults.
 
 ## Rules that must always hold
@@ -25,7 +27,7 @@
 - A closed grant's `stand_in` is null.
 - Every call that leads nowhere gets the same `no_route`, whatever the reason.
 - A number that's taken out of `POOL` keeps working for its open grants, but isn't picked again, even for a reopening.
-- A number that's in `POOL` can't join a trip, as its rider or its driver. If a party's number is put there later, their trip goes on as usual, and that number is never its stand-in.
+- A number that's in `POOL` can't join a trip, as its rider or its driver. If a party's number is put there later, their trip goes on as usual, and that number isn't its stand-in while they're on it.
 - A changed period applies to later endings, reopenings and changes of driver. Times that are saved stay as they are, except that a conversation that gets its number back starts to cool afresh when it next stops.
 - A number goes on cooling after its grant is forgotten.
 - A token that's in both lists counts only as dispatch's.

@@ -49,14 +49,29 @@ A refusal is `{error, message}`: 400 for a malformed body, 401 or 403 for the wr
 
 ## What's checked
 
-**Proved,** of the functions that decide and of every change to the store:
+**Proved of calls,** whatever any route or job has saved:
 - A call only connects an open grant's current rider and driver, on its stand-in. At that moment, calling back reaches the caller.
-- A stand-in that reaches someone now can't reach anyone else, for that caller, for a whole cooling period. Every save is also checked for this as it runs.
-- An open grant's stand-in works in both directions, whatever happens on other trips.
-- A grant is refused a number only if each one in the pool is in use or cooling for a party, or is a party's own. That never stops a change of driver.
-- Ending a trip sets its grant to close after `LINGER`, and reopening sets it to close after `REOPEN_FOR`, unless it was to close later.
-- A grant's reply doesn't depend on its real numbers, apart from which stand-in was free, and that stand-in is neither of them.
+- Someone who dials a stand-in twice within a cooling period never reaches two different people. Nor is that stand-in theirs on two trips within the period.
+- An open grant's stand-in works in both directions.
+- A number that a change sets cooling is free again exactly `COOLING` after its grant closes, or after its driver is replaced. Only a trip that's under way holds one with no end.
+- A grant keeps its rider, and isn't removed until `RETENTION` after it closes.
 
-The second and third assume that the clock isn't set back. If `COOLING` changes, the shorter period is the one that's proved.
+**Proved of dispatch's requests,** in the functions that decide them:
+- A valid request to open or reopen a grant gets a number from the pool, unless each one is in use or cooling for another conversation of a party's, or is a party's own.
+- Until its trip ends, a grant's driver can always be changed, even if no number is free, unless the new driver's number is the rider's or is in `POOL`. The old driver is then cut off from the grant's old number.
+- Ending a trip that has a grant always succeeds, and the first time sets it to close after `LINGER`. Reopening sets it to close after `REOPEN_FOR`, unless it was to close later.
+- A refusal changes nothing, and no request changes another trip's grant.
 
-**Only tested:** that the routes pass the right values to those functions and send their answers, who may call each route, that errors and logs hold no real number, the format of numbers and settings, which free number is picked, when old rows are removed, and that saved grants survive crashes and races. The tests also compare the whole server with a plain model of the spec.
+**Proved of what the routes send:**
+- The phone system is told the callee, and the dialed stand-in to show them, and nothing else. Every call that leads nowhere gets the same refusal.
+- Every other route's reply is a grant's `{trip, status, stand_in, closes_at}`. That doesn't depend on its real numbers, apart from which stand-in was free, and that stand-in is neither of them.
+- A refusal that comes from looking at the grants is one of seven fixed errors.
+
+**Where the proofs stop:**
+- They trust Stet's store and HTTP library, so they don't cover a refusal that the library makes, such as a 400 or a 507, or its replay of a reply for an idempotency key. They say nothing of a request that panics, or of how long one takes.
+- Those of cooling, and that open grants work, assume that the store began empty and that the clock is never set back. If `COOLING` changes, the shortest period is the one that's proved.
+- `trip` is sent back as it came, so dispatch mustn't put a real number in it.
+
+**Also checked at every save,** even if the clock has been set back: that no number is reused before it has cooled, and that a grant keeps its rider and isn't removed early.
+
+**Only tested:** that each route turns its path and body into the right command and reads the clock, who may call it, a reply's `status` and `closes_at` and which HTTP status it has, that the library's errors and the logs hold no real number, the format of numbers and settings, which free number is picked, that old rows do get removed, and that saved grants survive crashes and races. The tests also compare the whole server's replies with a plain model of the spec, across restarts that change `POOL` and the periods.
