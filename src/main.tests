@@ -433,3 +433,11 @@ test "even with no cooling period, a change of driver doesn't hand the old numbe
     expect change_driver("t1", eli).text_at("stand_in") == red
   })
 }
+
+test "a trip's id may have slashes" {
+  with_server(() => {
+    stand_in = granted("gid:%2F%2Frides%2FTrip%2F1", ann, dan)
+    expect are_connected(ann, dan, stand_in)
+    expect end("gid:%2F%2Frides%2FTrip%2F1").text_at("trip") == "gid://rides/Trip/1"
+  })
+}
