@@ -1,0 +1,72 @@
+// Draws trip ids, since dispatch chooses them and they have to get through a path.
+import server/scenarios
+import ./main
+import ./scene { ann, are_connected, dan, eli, refusal, usual_settings }
+
+with scenarios
+
+// What a path could take for something else.
+table Mark | text: Str {
+  slash    | "/"
+  escape   | "%2F"
+  dot      | "."
+  others   | "\\;?#+= "
+  route    | "/driver"
+}
+
+type Piece = mark(Mark) | text(Text)
+
+// With an empty id, the path would be none of these routes'.
+type Pieces = List<Piece> where not id_from(it).is_empty()
+
+fn id_from(pieces: [Piece]) -> Text {
+  var id = ""
+  for piece in pieces {
+    match piece {
+      :mark(mark) => id.add(mark.text)
+      :text(text) => id.add(text)
+    }
+  }
+
+  id
+}
+
+// The ids that are too long, or that a proxy could read as another path.
+fn expected_refusal(id: Str) -> Str? {
+  if id.bytes.any(byte => byte < ' ' or byte == 127) { return "400 odd_path" }
+  if id.split('/').any(part => part == "." or part == "..") { return "400 odd_path" }
+  if id.size > 200 { "404 not_found" } else { none }
+}
+
+fn check_id(id: Str) {
+  scenarios.run(main.main, settings: usual_settings, () => {
+    trip = id.percent_encode()
+    replies = [
+      scene.ask(trip, ann, dan),
+      scene.change_driver(trip, eli),
+      scene.end(trip),
+      scene.reopen(trip),
+      scene.show(trip),
+    ]
+
+    if expected_refusal(id) is some(expected) {
+      for reply in replies { expect refusal(reply) == expected }
+      return
+    }
+
+    expect replies.map(reply => reply.status()) == [201, 200, 200, 200, 200]
+    for reply in replies { expect reply.text_at("trip") == id }
+    expect are_connected(ann, eli, replies[4].text_at("stand_in"))
+  })
+}
+
+test "each route takes any trip's id as it is" (pieces: Pieces) {
+  set_time_limit(120s)
+  check_id(id_from(pieces))
+}
+
+test "each route takes a trip's id at the edge of what's allowed" {
+  check_id(
+    each("x", "a/b", "a//b/", "/".repeat(200), "/".repeat(201), "..", "a/./b", "...", "a\tb")
+  )
+}
