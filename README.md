@@ -31,7 +31,7 @@ The pool needs more numbers than a driver and a rider together use in one coolin
 
 ## API
 
-Numbers are in E.164, as in `+14155550123`. `:trip` is dispatch's own id, of up to 200 bytes.
+Numbers are in E.164, as in `+14155550123`. `:trip` is dispatch's own id, of up to 200 bytes, and is percent-encoded, so a slash is `%2F`. It can't be a lone U+FFFD, or have a control character or a part that's just `.` or `..` when it's split at `/`, `\` and `;`.
 
 | Dispatch sends | Body | What happens |
 |-|-|-|

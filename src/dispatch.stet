@@ -2,7 +2,7 @@
 import error { Error }
 import json { Json }
 import settings
-import server/http { Request, Response }
+import server/http { Request, Response, WithSlashes }
 import server/saved_state { Database }
 import server/verbs { Verbs }
 import ./callers { Dispatch }
@@ -13,39 +13,42 @@ import ./replies { Command }
 import ./state { State, database }
 
 pub fn add_routes(edit router: http.Router<Text>) {
-  router.write("PUT /grants/:trip", open_grant)
-  router.read("GET /grants/:trip", show_grant)
-  router.write("PUT /grants/:trip/driver", change_driver)
-  router.write("POST /grants/:trip/end", end_trip)
-  router.write("POST /grants/:trip/reopen", reopen)
+  router.write("PUT /grants/:trip*", open_grant)
+  router.read("GET /grants/:trip*", show_grant)
+  router.write("PUT /grants/:trip*/driver", change_driver)
+  router.write("POST /grants/:trip*/end", end_trip)
+  router.write("POST /grants/:trip*/reopen", reopen)
 }
+
+// Dispatch chooses its ids, so they may have slashes, which a plain `:trip` would refuse.
+type TripInPath = WithSlashes where TripId.of(it.text) is not none
 
 data Parties is Json { rider: RealNumber, driver: RealNumber }
 
-fn open_grant(by: Dispatch, request: Request, trip: TripId, parties: Parties) -> Response {
-  save(by, request, trip, :open_grant(parties.rider, parties.driver))
+fn open_grant(by: Dispatch, request: Request, trip: TripInPath, parties: Parties) -> Response {
+  save(by, request, trip.text, :open_grant(parties.rider, parties.driver))
 }
 
-fn show_grant(_: Dispatch, trip: TripId) -> Response {
+fn show_grant(_: Dispatch, trip: TripInPath) -> Response {
   claim if fails Error(failure) {
     any replies.show failed Error(refusal) { identical(failure, refusal) }
   }
 
-  replies.show(database.state(), trip, Clock.now())
+  replies.show(database.state(), trip.text, Clock.now())
 }
 
 data NewDriver is Json { driver: RealNumber }
 
-fn change_driver(by: Dispatch, request: Request, trip: TripId, new: NewDriver) -> Response {
-  save(by, request, trip, :change_driver(new.driver))
+fn change_driver(by: Dispatch, request: Request, trip: TripInPath, new: NewDriver) -> Response {
+  save(by, request, trip.text, :change_driver(new.driver))
 }
 
-fn end_trip(by: Dispatch, request: Request, trip: TripId) -> Response {
-  save(by, request, trip, :end_trip)
+fn end_trip(by: Dispatch, request: Request, trip: TripInPath) -> Response {
+  save(by, request, trip.text, :end_trip)
 }
 
-fn reopen(by: Dispatch, request: Request, trip: TripId) -> Response {
-  save(by, request, trip, :reopen)
+fn reopen(by: Dispatch, request: Request, trip: TripInPath) -> Response {
+  save(by, request, trip.text, :reopen)
 }
 
 fn save(by: Dispatch, request: Request, trip: TripId, command: Command) -> Response {

@@ -31,10 +31,13 @@ fn id_from(pieces: [Piece]) -> Text {
   id
 }
 
-// The ids that are too long, or that a proxy could read as another path.
+const separators = ascii_set("/\\;")
+
+// The few ids that are refused, mostly because a proxy could read them as another path.
 fn expected_refusal(id: Str) -> Str? {
   if id.bytes.any(byte => byte < ' ' or byte == 127) { return "400 odd_path" }
-  if id.split('/').any(part => part == "." or part == "..") { return "400 odd_path" }
+  if id.split_in(separators).any(part => part == "." or part == "..") { return "400 odd_path" }
+  if id == "\u{FFFD}" { return "404 not_found" }  // The library never takes this as a segment.
   if id.size > 200 { "404 not_found" } else { none }
 }
 
@@ -50,7 +53,12 @@ fn check_id(id: Str) {
     ]
 
     if expected_refusal(id) is some(expected) {
-      for reply in replies { expect refusal(reply) == expected }
+      for i, action in ["", "/driver", "/end", "/reopen", ""] {
+        // The library checks a path's length first.
+        is_too_long = "/grants/{trip}{action}".size > 4096
+        expect refusal(replies[i]) == if is_too_long { "414 long_address" } else { expected }
+      }
+
       return
     }
 
@@ -66,7 +74,11 @@ test "each route takes any trip's id as it is" (pieces: Pieces) {
 }
 
 test "each route takes a trip's id at the edge of what's allowed" {
+  check_id(each("x", "a/b", "a//b/", "...", "a\\b;c", "/".repeat(200)))
+}
+
+test "each route refuses a trip's id that isn't allowed" {
   check_id(
-    each("x", "a/b", "a//b/", "/".repeat(200), "/".repeat(201), "..", "a/./b", "...", "a\tb")
+    each("..", "a/./b", ".\\;", "a;..", "a\tb", "\u{FFFD}", "/".repeat(201), "x".repeat(4084))
   )
 }
