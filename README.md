@@ -65,11 +65,12 @@ A refusal is `{error, message}`: 400 for a malformed body, 401 or 403 for the wr
 **Proved of what the routes send:**
 - The phone system is told the callee, and the dialed stand-in to show them, and nothing else. Every call that leads nowhere gets the same refusal.
 - Every other route's reply is a grant's `{trip, status, stand_in, closes_at}`. That doesn't depend on its real numbers, apart from which stand-in was free, and that stand-in is neither of them.
+- The `stand_in` that's shown is the number that connects the trip's rider and driver at that moment, and is null if none does.
 - A refusal that comes from looking at the grants is one of seven fixed errors.
 
 **Where the proofs stop:**
 - They trust Stet's store and HTTP library, so they don't cover a refusal that the library makes, such as a 400 or a 507, or its replay of a reply for an idempotency key. They say nothing of a request that panics, or of how long one takes.
-- Those of cooling, and that open grants work, assume that the store began empty and that the clock is never set back. If `COOLING` changes, the shortest period is the one that's proved.
+- Those of cooling, and that open grants and the numbers shown work, assume that the store began empty and that the clock is never set back. If `COOLING` changes, the shortest period is the one that's proved.
 - `trip` is sent back as it came, so dispatch mustn't put a real number in it.
 
 **Also checked at every save,** even if the clock has been set back: that no number is reused before it has cooled, and that a grant keeps its rider and isn't removed early.

@@ -180,3 +180,25 @@ pub proof fn the_number_shown_is_neither_partys(grant: Grant, trip: TripId, now:
     RealNumber.parse(shown) != grant.rider and RealNumber.parse(shown) != grant.driver
   }
 }
+
+// A party is shown a number just when it connects them with the other party on this trip, so nobody
+// is left without one that works, or told to dial one that leads to someone else.
+pub proof fn the_number_shown_is_the_one_that_works(
+  history: [Saved],
+  index: Int,
+  trip: TripId,
+  stand_in: StandIn,
+  now: Moment,
+) {
+  require is_history(history, 0s), is_current(history, index, now)
+
+  spec state = history[index].state
+  claim if state.grants.row(trip) is some(grant) {
+    (grant.view(trip, now).stand_in == stand_in)
+      == (callee(state, grant.rider, stand_in, now) == grant.driver
+        and callee(state, grant.driver, stand_in, now) == grant.rider
+        and state.lease(grant.rider, stand_in)?.trip == trip)
+  }
+
+  always_valid(history, 0s, index, now)
+}
