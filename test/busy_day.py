@@ -1,6 +1,8 @@
 #!/usr/bin/env python3
-"""Runs the built server: clients race until the pool runs out, and the answers outlast a kill."""
+"""Runs the built server: clients race until the pool runs out, the answers outlast a kill, and
+people can still be cut off once memory is full."""
 import http.client
+import itertools
 import json
 import os
 import subprocess
@@ -17,8 +19,8 @@ local = threading.local()
 
 
 @contextmanager
-def server():
-    env = dict(os.environ, POOL=",".join(POOL), DATA="data",
+def server(data="data", **settings):
+    env = dict(os.environ, POOL=",".join(POOL), DATA=data, **settings,
                DISPATCH_TOKENS=f"dispatch:{DISPATCH}", PHONE_TOKENS=f"phones:{PHONES}")
     with open("server.log", "a") as log:
         process = subprocess.Popen(os.environ["PROGRAM"], env=env, stdout=subprocess.PIPE, stderr=log)
@@ -68,6 +70,25 @@ def check_largest_inputs():
     assert send(DISPATCH, "PUT", path, dict(people, rider="+" + "9" * 65_000))[0] == 400
 
 
+def fill_memory(client):
+    for n in itertools.count(client, 16):
+        people = {"rider": f"+4930{n:08}", "driver": f"+3491{n:08}"}
+        status, body = send(DISPATCH, "PUT", f"/grants/{n:x>200}", people)
+        if status != 201:
+            return status, body["error"]
+
+
+def check_cut_off_when_full(trip, stand_in):
+    people = parties(trip)
+    check_connected(people, stand_in)
+    status, body = send(DISPATCH, "PUT", f"/grants/{trip}/driver", {"driver": f"+3906{trip:08}"})
+    assert status == 200, body
+    call = {"caller": people["driver"], "stand_in": stand_in}
+    assert send(PHONES, "POST", "/calls/route", call)[0] == 404
+    status, body = send(DISPATCH, "POST", f"/grants/{trip}/end", {})
+    assert status == 200, body
+
+
 with server() as clients:
     stand_ins = clients.map(ask, range(DRIVERS * TRIPS_EACH))
     granted = [(parties(trip), stand_in) for trip, stand_in in enumerate(stand_ins) if stand_in]
@@ -79,3 +100,11 @@ assert len(uses) == len(granted) == DRIVERS * len(POOL)
 with server() as clients:
     list(clients.map(lambda grant: check_connected(*grant), granted))
     check_largest_inputs()
+
+# Under a much lower limit, the requests that are in flight would use up the reserve.
+with server("small", STET_MEMORY="64M") as clients:
+    trips = range(len(POOL))
+    stand_ins = list(clients.map(ask, trips))
+    refusals = set(clients.map(fill_memory, range(16)))
+    assert refusals == {(507, "memory")}, refusals
+    list(clients.map(check_cut_off_when_full, trips, stand_ins))
