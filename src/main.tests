@@ -396,6 +396,23 @@ test "no real number reaches dispatch or the log" {
   })
 }
 
+// A lease's key has a real number in it, and a row that can't be removed is logged.
+test "no real number reaches the log when the cleanup is stuck" {
+  with_server(() => {
+    _ = granted("t1", ann, dan)
+    _ = end("t1")
+    since = checkpoint()
+    set_disk_fault(:full)
+    skip(24h * 91)
+    expect since.was_logged("free_at is stuck")
+    for number in [ann, dan] { expect since.places_reached(number[1..]).is_empty() }
+
+    set_disk_fault(:ok)
+    wait(2m)
+    expect stored_rows("leases").is_empty() and stored_rows("grants").is_empty()
+  })
+}
+
 test "nothing that dispatch passes on depends on who the driver is" {
   two_worlds.run(with_server, worlds => {
     // This stands for whoever is shown dispatch's replies, but wasn't told the driver's number.
