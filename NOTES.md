@@ -3,9 +3,12 @@
 ## Open questions for the owner
 - **Should a rider keep the same stand-in when the driver changes?** Here they get another. Keeping it would make one number lead to a second person with no cooling period between, so a rider who rang the first driver back would reach the second. Dispatch has to show the new number to both parties.
 - **May the same rider and driver share a stand-in across two trips?** Here they may not. The spec says both "using with someone else" and "isn't reused for the same caller", and the stricter reading meets both.
-- **What if no number is free for a new driver?** Here the change is still made, so that the replaced driver is cut off. The grant then has no number until dispatch sends the change again and one is free.
-- **Should a replaced driver be cut off if the new driver's number is invalid?** Here a change to the rider's number, or to one in `POOL`, is refused whole, so the old driver stays connected until dispatch sends a valid one or ends the trip.
-- **Should the server refuse to start if `POOL` has a saved party's number?** Here it starts, since that would stop every call. The number is then public like any stand-in, so it may be shown to someone who once rode or drove with its owner.
+- **What if no number is free for a new driver?** Here the change is still made, so that the replaced driver is cut off. The grant then has no number until dispatch sends the change again and one is free. Once the trip has ended that's refused, so it lingers as `needs_number`, and only a reopening gets it a number. The retry could be allowed while it lingers.
+- **Should a replaced driver be cut off if the new driver's number is invalid?** Here a change to the rider's number, or to one in `POOL`, is refused whole, so the old driver stays connected until dispatch sends a valid one. If the trip ends first, it's the old driver who lingers, and whom a reopening connects.
+- **Should dispatch be able to close a grant at once?** Here it can't. After a trip ends its driver can't be changed, and a reopening that was a mistake, or is being abused, lasts for all of `REOPEN_FOR`.
+- **Should the server refuse to start if `POOL` has a saved party's number?** Here it starts, since that would stop every call. The number is then public like any stand-in, so it may be shown to someone who rides or drives with its owner on another trip, or to a rider whose driver it was until a change. That's the one known way to break rule 3.
+- **Should a reopening move an open grant off a number that has left `POOL`?** Here it does, so that the number can be retired. The old one stops at once, but cools from when the grant was to close. If it's put back in `POOL`, a party can be refused it for up to `LINGER` or `REOPEN_FOR` longer than `COOLING`. It could cool from the move, or the grant could keep it.
+- **Does cooling have to survive a wrong clock?** Here it doesn't. A clock that runs ahead ends cooling periods and retention early, and putting it right doesn't bring them back. One that's set back can make a closed grant show its old stand-in, even if that now leads to someone else.
 - **How long are the periods?** The spec gives none, so they're settings, and README.md has the defaults.
 
 ## Rules that must always hold
@@ -18,7 +21,7 @@
 
 ## Other rules
 - A person is their phone number, so someone who both rides and drives has one set of stand-ins.
-- A number starts to cool when it stops working: when its grant closes, or when the driver is replaced. If a reopening moves an open grant to another number, the old one stops at once, but cools from when the grant was to close.
+- A number starts to cool when it stops working: when its grant closes, or when the driver is replaced. A reopening that moves an open grant is the exception, as above.
 - The same two people on the same trip are one conversation. They may get its number back while it cools, on a reopening or when a replaced driver returns.
 - A grant stays open until dispatch ends its trip, however long that takes.
 - Ending a trip again changes nothing, even once it has been reopened. Reopening again extends the time.
@@ -27,8 +30,8 @@
 - A closed grant's `stand_in` is null.
 - Every call that leads nowhere gets the same `no_route`, whatever the reason.
 - A number that's taken out of `POOL` keeps working for its open grants, but isn't picked again, even for a reopening.
-- A number that's in `POOL` can't join a trip, as its rider or its driver. If a party's number is put there later, their trip goes on as usual, and that number isn't its stand-in while they're on it.
+- A number that's in `POOL` can't join a trip, as its rider or its driver, but one that has left it can. If a party's number is put there later, their trip goes on as usual, and that number isn't its stand-in while they're on it.
 - A changed period applies to later endings, reopenings and changes of driver. Times that are saved stay as they are, except that a conversation that gets its number back starts to cool afresh when it next stops.
-- A number goes on cooling after its grant is forgotten.
+- A grant is forgotten by a job, so after a stop it can still be shown or reopened past `RETENTION` until that catches up. Its number goes on cooling.
 - A token that's in both lists counts only as dispatch's.
 - Time is the machine's clock. Setting it back can make a closed grant work again, but only if neither party has since been lent its number for something else.

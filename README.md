@@ -29,6 +29,8 @@ Once it prints `ready`, open a grant, route the rider's call, and end the trip:
 
 The pool needs more numbers than a driver and a rider together use in one cooling period.
 
+Grants are kept in memory, where a GB holds about 2 million trips, or 700,000 while their idempotency keys last. Once it's full, new grants get 507, but calls are still routed, and a reserve lets drivers be changed and trips be ended.
+
 ## API
 
 Numbers are in E.164, as in `+14155550123`. `:trip` is dispatch's own id, of up to 200 bytes, and is percent-encoded, so a slash is `%2F`. It can't be a lone U+FFFD, or have a control character or a part that's just `.` or `..` when it's split at `/`, `\` and `;`.
@@ -41,7 +43,7 @@ Numbers are in E.164, as in `+14155550123`. `:trip` is dispatch's own id, of up 
 | `POST /grants/:trip/end` | | Ends the trip, and lets the grant linger |
 | `POST /grants/:trip/reopen` | | Reopens an ended trip's grant, on its last stand-in if that's still free |
 
-Each returns `{trip, status, stand_in, closes_at}`, which is safe to show to either party. The status is `active`, `needs_number`, `lingering`, `reopened` or `closed`. A write that repeats an `idempotency-key` header within a day gets its first reply, so use a new key to retry a `needs_number`.
+Each returns `{trip, status, stand_in, closes_at}`, which is safe to show to either party. The status is `active`, `needs_number`, `lingering`, `reopened` or `closed`. A write that succeeded and is repeated within a day, with the same `idempotency-key` header, gets its first reply, even if the grant has changed since. So use a new key to retry a `needs_number`, and after a late retry, `GET` the grant before you show its number.
 
 The phone system sends `POST /calls/route` with `{caller, stand_in}`, and gets `{connect_to, caller_id}`. It has to show the callee `caller_id`, and never the caller's own number. `GET /healthz` needs no token.
 
@@ -53,7 +55,7 @@ A refusal is `{error, message}`: 400 for a malformed body, 401 or 403 for the wr
 - A call only connects an open grant's current rider and driver, on its stand-in. At that moment, calling back reaches the caller.
 - Someone who dials a stand-in twice within a cooling period never reaches two different people. Nor is that stand-in theirs on two trips within the period.
 - An open grant's stand-in works in both directions.
-- A number that a change sets cooling is free again exactly `COOLING` after its grant closes, or after its driver is replaced. Only a trip that's under way holds one with no end.
+- A number is free again exactly `COOLING` after its driver is replaced, or after its grant closes. If a reopening moves an open grant off it, that's counted from when the grant was to close. Only a trip that's under way holds one with no end.
 - A grant keeps its rider, and isn't removed until `RETENTION` after it closes.
 
 **Proved of dispatch's requests,** in the functions that decide them:
@@ -71,8 +73,9 @@ A refusal is `{error, message}`: 400 for a malformed body, 401 or 403 for the wr
 **Where the proofs stop:**
 - They trust Stet's store and HTTP library, so they don't cover a refusal that the library makes, such as a 400 or a 507, or its replay of a reply for an idempotency key. They say nothing of a request that panics, or of how long one takes.
 - Those of cooling, and that open grants and the numbers shown work, assume that the store began empty and that the clock is never set back. If `COOLING` changes, the shortest period is the one that's proved.
-- `trip` is sent back as it came, so dispatch mustn't put a real number in it.
+- `trip` is sent back as it came, and so is the name of an unknown field in a body, so dispatch mustn't put a real number in either.
+- A stand-in is only compared with its grant's current rider and driver, so `POOL` mustn't hold anyone's own number.
 
 **Also checked at every save,** even if the clock has been set back: that no number is reused before it has cooled, and that a grant keeps its rider and isn't removed early.
 
-**Only tested:** that each route turns its path and body into the right command and reads the clock, who may call it, a reply's `status` and `closes_at` and which HTTP status it has, that the library's errors and the logs hold no real number, the format of numbers and settings, which free number is picked, that old rows do get removed, and that saved grants survive crashes and races. The tests also compare the whole server's replies with a plain model of the spec, across restarts that change `POOL` and the periods.
+**Only tested:** that each route turns its path and body into the right command, and passes on the latest state, the time and the operator's settings, who may call it, a reply's `status` and `closes_at` and which HTTP status it has, that the library's errors and the logs hold no real number, the format of numbers and settings, which free number is picked, that old rows do get removed, that people can be cut off when memory is full, and that saved grants survive crashes and races. The tests also compare the whole server's replies with a plain model of the spec, across restarts that change `POOL` and the periods.

@@ -161,8 +161,8 @@ pub State is saved_state.Stored {
         if least <= cooling { may_follow(before, after, tx.now, least) }
       }
 
-      // No change keeps a number from someone for longer than it has to, which would run the pool
-      // out early.
+      // No change writes a lease that lasts longer than it has to, which would run the pool out
+      // early. One that a change leaves alone keeps its end, even if a reopening moves its grant.
       proved require if before.has_no_idle_lease() { after.has_no_idle_lease() }
       proved require every caller: RealNumber, stand_in: StandIn {
         after.lease(caller, stand_in) == before.lease(caller, stand_in)
