@@ -6,7 +6,7 @@
 - **What if no number is free for a new driver?** Here the change is still made, so that the replaced driver is cut off. The grant then has no number until dispatch sends the change again and one is free. Once the trip has ended that's refused, so it lingers as `needs_number`, and only a reopening gets it a number. The retry could be allowed while it lingers.
 - **Should a replaced driver be cut off if the new driver's number is invalid?** Here a change to the rider's number, or to one in `POOL`, is refused whole, so the old driver stays connected until dispatch sends a valid one. If the trip ends first, it's the old driver who lingers, and whom a reopening connects.
 - **Should dispatch be able to close a grant at once?** Here it can't. After a trip ends its driver can't be changed, and a reopening that was a mistake, or is being abused, lasts for all of `REOPEN_FOR`.
-- **Should the server refuse to start if `POOL` has a saved party's number?** Here it starts, since that would stop every call. The number is then public like any stand-in, so it may be shown to someone who rides or drives with its owner on another trip, or to a rider whose driver it was until a change. That's the one known way to break rule 3.
+- **Should the server refuse to start if `POOL` has a saved party's number?** Here it starts, since that would stop every call. The number is then public like any stand-in, so it may be shown to someone who rides or drives with its owner on another trip, or to a rider whose driver it was until a change. That breaks rule 3.
 - **Should a reopening move an open grant off a number that has left `POOL`?** Here it does, so that the number can be retired. The old one stops at once, but cools from when the grant was to close. If it's put back in `POOL`, a party can be refused it for up to `LINGER` or `REOPEN_FOR` longer than `COOLING`. It could cool from the move, or the grant could keep it.
 - **Does cooling have to survive a wrong clock?** Here it doesn't. A clock that runs ahead ends cooling periods and retention early, and putting it right doesn't bring them back. One that's set back can make a closed grant show its old stand-in, even if that now leads to someone else.
 - **How long are the periods?** The spec gives none, so they're settings, and README.md has the defaults.
