@@ -1,15 +1,8 @@
 # Notes
 
 ## Open questions for the owner
-- **Should a rider keep the same stand-in when the driver changes?** Here they get another. Keeping it would make one number lead to a second person with no cooling period between, so a rider who rang the first driver back would reach the second. Dispatch has to show the new number to both parties.
-- **May the same rider and driver share a stand-in across two trips?** Here they may not. The spec says both "using with someone else" and "isn't reused for the same caller", and the stricter reading meets both.
-- **What if no number is free for a new driver?** Here the change is still made, so that the replaced driver is cut off. The grant then has no number until dispatch sends the change again and one is free. Once the trip has ended that's refused, so it lingers as `needs_number`, and only a reopening gets it a number. The retry could be allowed while it lingers.
-- **Should a replaced driver be cut off if the new driver's number is invalid?** Here a change to the rider's number, or to one in `POOL`, is refused whole, so the old driver stays connected until dispatch sends a valid one. If the trip ends first, it's the old driver who lingers, and whom a reopening connects.
-- **Should dispatch be able to close a grant at once?** Here it can't. After a trip ends its driver can't be changed, and a reopening that was a mistake, or is being abused, lasts for all of `REOPEN_FOR`.
 - **Should the server refuse to start if `POOL` has a saved party's number?** Here it starts, since that would stop every call. The number is then public like any stand-in, so it may be shown to someone who rides or drives with its owner on another trip, or to a rider whose driver it was until a change. That breaks rule 3.
 - **Should a reopening move an open grant off a number that has left `POOL`?** Here it does, so that the number can be retired. The old one stops at once, but cools from when the grant was to close. If it's put back in `POOL`, a party can be refused it for up to `LINGER` or `REOPEN_FOR` longer than `COOLING`. It could cool from the move, or the grant could keep it.
-- **Does cooling have to survive a wrong clock?** Here it doesn't. A clock that runs ahead ends cooling periods and retention early, and putting it right doesn't bring them back. One that's set back can make a closed grant show its old stand-in, even if that now leads to someone else.
-- **How long are the periods?** The spec gives none, so they're settings, and README.md has the defaults.
 
 ## Rules that must always hold
 1. When I call a stand-in I reach at most one person, and if they call it back they reach me.
@@ -21,6 +14,12 @@
 
 ## Other rules
 - A person is their phone number, so someone who both rides and drives has one set of stand-ins.
+- A change of driver gives another stand-in, and cuts the old driver off even if none is free.
+- A change to an invalid driver, such as the rider's number or one in `POOL`, is refused whole, and the old driver stays the trip's driver. If the trip then ends, it's they who linger, and whom a reopening connects.
+- The same two people don't share a stand-in across trips.
+- Once a trip has ended, only a reopening gets it a number.
+- Nothing closes a grant early.
+- The default periods are those in README.md.
 - A number starts to cool when it stops working: when its grant closes, or when the driver is replaced. A reopening that moves an open grant is the exception, as above.
 - The same two people on the same trip are one conversation. They may get its number back while it cools, on a reopening or when a replaced driver returns.
 - A grant stays open until dispatch ends its trip, however long that takes.
@@ -34,4 +33,4 @@
 - A changed period applies to later endings, reopenings and changes of driver. Times that are saved stay as they are, except that a conversation that gets its number back starts to cool afresh when it next stops.
 - A grant is forgotten by a job, so after a stop it can still be shown or reopened past `RETENTION` until that catches up. Its number goes on cooling.
 - A token that's in both lists counts only as dispatch's.
-- Time is the machine's clock. Setting it back can make a closed grant work again, but only if neither party has since been lent its number for something else.
+- The service trusts the machine's clock. One that runs ahead ends cooling and retention early, and putting it right doesn't bring them back. Setting it back can make a closed grant show its old stand-in, which works again only if neither party has since been lent it for something else.
