@@ -1,6 +1,8 @@
 // What the scenes share. A scene runs the real server on a simulated network, disk and clock.
 import json
-import server/scenarios { Reply, TestClient, as_user }
+import server/scenarios {
+  Reply, TestClient, as_user, program_is_running, send_sigterm, start_command,
+}
 
 pub const ann = "+14155550101"  // Ann and Bea are riders.
 pub const bea = "+14155550102"
@@ -81,3 +83,12 @@ pub fn change_driver(trip: Str, driver: Str) -> Reply {
 }
 
 pub fn reopen(trip: Str) -> Reply { dispatcher().post("/grants/{trip}/reopen", "") }
+
+// Stops the server, and checks that it won't start with this pool because of that entry.
+pub fn expect_pool_refused(pool: [Text], entry: Int) {
+  if program_is_running() { send_sigterm() }
+  server = start_command("POOL={pool.join(",")}")
+  expect server.wait_for_exit(1s) == 2
+  expect server.stderr().contains("POOL: entry {entry} ") and server.stdout() == ""
+  for number in pool { expect not server.stderr().contains(number[1..]) }
+}
