@@ -1,7 +1,7 @@
 // Runs generated actions on the server and on a plain model of the spec. The model keeps every
 // conversation that there has ever been, and has no leases.
 import time
-import server/scenarios { Reply, checkpoint, move_clock, power_loss, start, wait }
+import server/scenarios { Reply, checkpoint, move_clock, power_loss, send_sigterm, start, wait }
 import ./main
 import ./scene { ann, bea, blue, dan, eli, red, refusal, usual_settings }
 
@@ -14,12 +14,13 @@ table Person | number: Str {
   d          | eli
 }
 
-// What an operator may restart with. One pool has a person's own number in it.
+// What an operator may restart with. Two pools have people's own numbers in them.
 table Pool      | numbers: List<Text> {
   both          | [red, blue]
   only_red      | [red]
   only_blue     | [blue]
   with_a_person | [bea, red, blue]
+  with_drivers  | [red, eli, dan]
 }
 
 // The model's time is in hours.
@@ -31,6 +32,7 @@ table Periods | linger: Int | cooling: Int | reopen_for: Int | retention: Int {
 
 type Trip = first | second | third
 type Hours = Int where 1 <= it <= 3
+type HoursStopped = Int where 0 <= it <= 8
 
 type Action =
   | ask(Trip, Person, Person)
@@ -39,7 +41,7 @@ type Action =
   | reopen(Trip)
   | pass(Hours)
   | crash
-  | restart(Pool, Periods)
+  | restart(Pool, Periods, HoursStopped)
 
 type Actions = List<Action> where it.size <= 30
 
@@ -94,6 +96,14 @@ fn Model.settings(self) -> List<Text> {
 }
 
 fn Model.is_in_pool(self, person: Person) -> Bool { @pool.numbers.has(person.number) }
+
+fn Model.knows(self, number: Str) -> Bool {
+  cooling =
+    @past.filter(earlier => earlier.stand_in is not none and not has_come(earlier.cools_at, @now))
+  (cooling + @current.values()).any(
+    known => known.rider.number == number or known.driver.number == number
+  )
+}
 
 // Compares the whole body, so a field that's added or left out is noticed too.
 fn Model.expect_grant(self, reply: Reply, status: Int, trip: Trip) {
@@ -233,9 +243,8 @@ fn Model.reopen(edit self, trip: Trip) {
   @expect_grant(reply, 200, trip)
 }
 
-fn Model.pass(edit self, hours: Hours) {
+fn Model.pass(edit self, hours: Int) {
   move_clock(1h * hours)
-  wait(3s)  // for the cleanup to notice
   now = @now + hours
   @now = now
 
@@ -244,10 +253,24 @@ fn Model.pass(edit self, hours: Hours) {
   @current.retain((_, known) => not has_come(known.forget_at, now))
 }
 
+// If the pool is refused, the operator goes back to the last one.
+fn Model.restart(edit self, pool: Pool, periods: Periods, hours: HoursStopped) {
+  send_sigterm()
+  @pass(hours)
+  if pool.numbers.find_where(number => @knows(number)) is some(index) {
+    scene.expect_pool_refused(pool.numbers, entry: index + 1)
+  } else {
+    @pool = pool
+  }
+
+  @periods = periods
+  start(@settings())
+}
+
 fn Model.check_every_call(self) {
   live = @current.values().filter(known => not known.is_closed(@now))
   for caller in Person.all {
-    for stand_in in Pool.with_a_person.numbers {
+    for stand_in in [red, blue, bea, dan, eli] {
       callees =
         live.filter(known => known.stand_in == stand_in).filter_map(known => known.other(caller))
       expect callees.size <= 1
@@ -275,16 +298,15 @@ fn agrees_with_model(actions: [Action]) {
         :change(trip, driver) => model.change(trip, driver)
         :end(trip) => model.end(trip)
         :reopen(trip) => model.reopen(trip)
-        :pass(hours) => model.pass(hours)
+        :pass(hours) => {
+          model.pass(hours)
+          wait(3s)  // for the cleanup to notice
+        }
         :crash => {
           power_loss()
           start([])
         }
-        :restart(pool, periods) => {
-          model.pool = pool
-          model.periods = periods
-          start(model.settings())
-        }
+        :restart(pool, periods, hours) => model.restart(pool, periods, hours)
       }
 
       model.check_every_call()
@@ -302,7 +324,7 @@ test "the server agrees with a plain list of conversations" (actions: Actions) {
 test "the server agrees with the model on what happens after any change of settings" {
   set_time_limit(120s)
   var actions: List<Action> = [
-    :restart(each(Pool.all), each(Periods.all)),
+    :restart(each(Pool.all), each(Periods.all), 0),
     :reopen(:first),
     :change(:second, :d),
     :end(:second),
@@ -313,4 +335,14 @@ test "the server agrees with the model on what happens after any change of setti
   }
 
   agrees_with_model(actions)
+}
+
+// Generated actions seldom leave someone on no trip, so this tries their number every hour.
+test "the server agrees with the model on when it has forgotten someone" {
+  set_time_limit(120s)
+  periods = each(Periods.all)
+  var actions: List<Action> = [:restart(:both, periods, 0), :change(:second, :d), :end(:second)]
+  pool: Pool = each(:with_a_person, :with_drivers)
+  for _ in 0..11 { actions.push(:restart(pool, periods, 1)) }
+  agrees_with_model(actions + [:ask(:third, :a, :d), :ask(:first, :a, :b)])
 }
