@@ -1,7 +1,6 @@
 # Notes
 
 ## Open questions for the owner
-- **Should the server refuse to start if `POOL` has a saved party's number?** Here it starts, since that would stop every call. The number is then public like any stand-in, so it may be shown to someone who rides or drives with its owner on another trip, or to a rider whose driver it was until a change. That breaks rule 3.
 - **Should a reopening move an open grant off a number that has left `POOL`?** Here it does, so that the number can be retired. The old one stops at once, but cools from when the grant was to close. If it's put back in `POOL`, a party can be refused it for up to `LINGER` or `REOPEN_FOR` longer than `COOLING`. It could cool from the move, or the grant could keep it.
 
 ## Rules that must always hold
@@ -11,6 +10,7 @@
 4. Only my trip's current driver or rider can reach me, and only while its grant is open.
 5. While my grant is open its number works, whatever happens on other trips, and even after a crash.
 6. I'm only left without a number when none in the pool is free for both of us.
+7. The service never lends anyone the real number of someone it still knows.
 
 ## Other rules
 - A person is their phone number, so someone who both rides and drives has one set of stand-ins.
@@ -29,7 +29,7 @@
 - A closed grant's `stand_in` is null.
 - Every call that leads nowhere gets the same `no_route`, whatever the reason.
 - A number that's taken out of `POOL` keeps working for its open grants, but isn't picked again, even for a reopening.
-- A number that's in `POOL` can't join a trip, as its rider or its driver, but one that has left it can. If a party's number is put there later, their trip goes on as usual, and that number isn't its stand-in while they're on it.
+- A number that's in `POOL` can't join a trip, as its rider or its driver, but one that has left it can.
 - A changed period applies to later endings, reopenings and changes of driver. Times that are saved stay as they are, except that a conversation that gets its number back starts to cool afresh when it next stops.
 - A grant is forgotten by a job, so after a stop it can still be shown or reopened past `RETENTION` until that catches up. Its number goes on cooling.
 - A token that's in both lists counts only as dispatch's.

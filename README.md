@@ -29,6 +29,8 @@ Once it prints `ready`, open a grant, route the rider's call, and end the trip:
 
 The pool needs more numbers than a driver and a rider together use in one cooling period.
 
+The server won't start if `POOL` has the number of someone it still knows: the rider or driver of a grant that isn't past `RETENTION`, or anyone for whom a stand-in is still cooling. It exits with status 2, and names the first such number as `entry N`, counting from 1. **It can't recognize someone it has never met or has forgotten,** and would lend their number like any other, so check `POOL` yourself too.
+
 Grants are kept in memory, where a GB holds about 2 million trips, or 700,000 while their idempotency keys last. Once it's full, new grants get 507, but calls are still routed, and a reserve lets drivers be changed and trips be ended.
 
 ## API
@@ -74,7 +76,7 @@ A refusal is `{error, message}`: 400 for a malformed body, 401 or 403 for the wr
 - They trust Stet's store and HTTP library, so they don't cover a refusal that the library makes, such as a 400 or a 507, or its replay of a reply for an idempotency key. They say nothing of a request that panics, or of how long one takes.
 - Those of cooling, and that open grants and the numbers shown work, assume that the store began empty and that the clock is never set back. If `COOLING` changes, the shortest period is the one that's proved.
 - `trip` is sent back as it came, and so is the name of an unknown field in a body, so dispatch mustn't put a real number in either.
-- A stand-in is only compared with its grant's current rider and driver, so `POOL` mustn't hold anyone's own number.
+- They don't cover the number of someone whom the service has never met or has forgotten.
 
 **Also checked at every save,** even if the clock has been set back: that no number is reused before it has cooled, and that a grant keeps its rider and isn't removed early.
 

@@ -134,8 +134,7 @@ pub fn change_driver(
   if current.ending is not none { fail Refusal.trip_ended }
   if current.driver == driver and current.stand_in is not none { return current }
 
-  // Only a newcomer is checked. If the rider's number has since been put in the pool, the old
-  // driver still has to be cut off.
+  // Only a newcomer is checked, since the server doesn't start with the others in its pool.
   var grant = grant_between(current.rider, driver)
   if driver != current.driver and policy.lends(driver) { fail Refusal.party_is_stand_in }
   grant.stand_in = pick(state, policy.pool, trip, grant, now)

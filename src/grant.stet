@@ -31,6 +31,10 @@ pub fn Grant.is_open(self, now: Moment) -> Bool {
   now < ending.closes_at
 }
 
+pub fn Grant.is_past_retention(self, now: Moment) -> Bool {
+  @ending is some(ending) and ending.forget_at <= now
+}
+
 pub fn Grant.other_party(self, caller: RealNumber) -> RealNumber? {
   if caller == @rider { @driver } else if caller == @driver { @rider } else { none }
 }

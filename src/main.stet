@@ -11,6 +11,7 @@ import ./callers { Tokens }
 import ./calls
 import ./dispatch
 import ./guarantees
+import ./numbers { StandIn }
 import ./policy { Policy }
 import ./replies
 import ./state { State, database }
@@ -46,6 +47,14 @@ fn add_routes(edit router: http.Router<Text>) {
 // Dispatch makes every write, so the usual daily quota for one caller would stop a busy city.
 const store_options = saved_state.Options { max_idempotency_keys_per_caller: system.no_limit }
 
+// Once the server is running, nobody whose number is in the pool can join a trip.
+fn check_pool(saved: State, pool: [StandIn], now: Moment) {
+  claim succeeds == saved.knows_none_of(pool, now)
+
+  index = saved.find_known(pool, now) else return
+  fail settings.invalid("POOL", "entry {index + 1} is a rider's or a driver's own number")
+}
+
 // README.md lists the settings.
 fn main() {
   system.private_file_modes()  // so that this machine's other users can't read what it saves
@@ -58,6 +67,7 @@ fn main() {
   // Check the settings first, since opening the data may upgrade it, and that can't be undone.
   http_config.validate(host)
   with saved_state.Store = database.open(store_options) {
+    check_pool(database.state(), policy.pool, Clock.now())
     cores.each(config.core_count(port), _ => {
       with settings.Given = settings.give(policy) {
         http.serve(

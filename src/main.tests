@@ -244,29 +244,6 @@ test "a reopened grant never takes its number back from a later trip" {
   })
 }
 
-test "a party's own number is never their stand-in, even if it's put in the pool later" {
-  with_server(() => {
-    _ = granted("t1", ann, dan)
-    _ = end("t1")
-    start(["POOL={ann},{dan}"])
-    expect refusal(reopen("t1")) == "409 no_number_free"
-  })
-}
-
-test "a driver is replaced even if the rider's number has been put in the pool" {
-  with_server(() => {
-    start(["POOL={red}"])
-    _ = granted("t1", ann, dan)
-    start(["POOL={ann},{red}"])
-    expect change_driver("t1", eli).text_at("status") == "needs_number"
-    expect are_cut_off(ann, dan, red)
-
-    start(["POOL={ann},{eli},{blue}"])  // Nor does the driver's own number stop a retry.
-    expect change_driver("t1", eli).text_at("stand_in") == blue
-    expect are_connected(ann, eli, blue)
-  })
-}
-
 fn skip(time: Duration) {
   move_clock(time)
   wait(5s)  // for the cleanup to notice

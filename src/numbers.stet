@@ -21,6 +21,8 @@ pub fn RealNumber.parse(text: Str) -> RealNumber? {
   if is_phone_number(text) { RealNumber { text } } else { none }
 }
 
+pub fn RealNumber.of_stand_in(stand_in: StandIn) -> RealNumber { RealNumber { text: stand_in } }
+
 pub fn RealNumber.is_same_as(self, stand_in: StandIn) -> Bool { @text == stand_in }
 
 // The store's key for this caller and a stand-in. It's the only way to get a real number's text, so

@@ -44,7 +44,7 @@ pub fn add_cleanup(edit router: http.Router<Text>) {
 }
 
 fn forget_grant(edit state: State, edit tx: Tx, trip: Text) {
-  if state.grants.get(trip)?.ending is some(ending) and ending.forget_at <= tx.now {
+  if state.grants.get(trip) is some(grant) and grant.is_past_retention(tx.now) {
     state.grants.remove(trip)
   }
 }
@@ -59,6 +59,88 @@ pub fn State.lease(self, caller: RealNumber, stand_in: StandIn) -> Lease? {
 
 pub fn State.put_lease(edit self, caller: RealNumber, stand_in: StandIn, take held: Lease) {
   @leases.put(caller.key_with(stand_in), held)
+}
+
+// Returns the position in the pool of the first number that belongs to someone who's still known.
+pub fn State.find_known(self, pool: [StandIn], now: Moment) -> Int? {
+  claim if result is some(first) {
+    0 <= first < pool.size and @knows(pool[first], now) and @knows_none_of(pool[..first], now)
+  } else {
+    @knows_none_of(pool, now)
+  }
+
+  // Only the pool's numbers are gathered, since the grants may already fill the memory.
+  parties = @parties_among(Set.of(pool.map(number => RealNumber.of_stand_in(number))), now)
+  pool.find_where(number => parties.has(RealNumber.of_stand_in(number)) or @has_lease(number, now))
+}
+
+fn State.parties_among(self, people: Set<RealNumber>, now: Moment) -> Set<RealNumber> {
+  claim every person: RealNumber {
+    result.has(person) == (people.has(person) and @is_party(person, now))
+  }
+
+  var parties = Set<RealNumber>()
+  for row in @grants.all() {
+    invariant every person in parties { people.has(person) and @is_party(person, now) }
+    invariant every trip: Text, person: RealNumber {
+      if people.has(person) and @has_party(trip, person, now) {
+        parties.has(person) or _rest.rows_left().has(trip)
+      }
+    }
+
+    grant = row.value()
+    if grant.is_past_retention(now) { continue }
+    if people.has(grant.rider) { parties.add(grant.rider) }
+    if people.has(grant.driver) { parties.add(grant.driver) }
+  }
+
+  parties
+}
+
+fn State.has_lease(self, caller: StandIn, now: Moment) -> Bool {
+  claim result == @holds_a_number(caller, now)
+
+  for row in @leases.all().under(caller) {
+    invariant every stand_in: Text {
+      if @holds(caller, stand_in, now) { _rest.rows_left().has((caller, stand_in)) }
+    }
+
+    prove @holds(caller, row.key().1, now) == not row.value().has_cooled(now)
+    if not row.value().has_cooled(now) { return true }
+  }
+
+  false
+}
+
+// A grant is kept until its retention ends, whether or not its row has been removed by then.
+pub spec fn State.kept_grant(self, trip: Text, now: Moment) -> Grant? {
+  grant = @grants.row(trip) else return none
+  if grant.ending is some(ending) and ending.forget_at <= now { none } else { grant }
+}
+
+spec fn State.has_party(self, trip: Text, person: RealNumber, now: Moment) -> Bool {
+  @kept_grant(trip, now) is some(grant) and (grant.rider == person or grant.driver == person)
+}
+
+spec fn State.is_party(self, person: RealNumber, now: Moment) -> Bool {
+  any trip: Text { @has_party(trip, person, now) }
+}
+
+// The stand-in is in use or cooling for this caller.
+spec fn State.holds(self, caller: Text, stand_in: Text, now: Moment) -> Bool {
+  @leases.row((caller, stand_in)) is some(held) and not (held.free_at is some(time) and time <= now)
+}
+
+spec fn State.holds_a_number(self, caller: Text, now: Moment) -> Bool {
+  any stand_in: Text { @holds(caller, stand_in, now) }
+}
+
+spec fn State.knows(self, number: StandIn, now: Moment) -> Bool {
+  @is_party(RealNumber.of_stand_in(number), now) or @holds_a_number(number, now)
+}
+
+pub spec fn State.knows_none_of(self, pool: [StandIn], now: Moment) -> Bool {
+  every number in pool { not @knows(number, now) }
 }
 
 // Both parties of each open grant hold its stand-in, until `cooling` after it closes.

@@ -1,5 +1,6 @@
 // These break the rules on purpose, so that it's noticed if one is weakened.
-import ./scene { ann, bea, dan, eli, red }
+import ./exchange { change_driver, end_trip, open_grant, reopen }
+import ./scene { ann, bea, blue, dan, eli, red }
 
 const noon = Moment.from_seconds(43_200)
 
@@ -47,4 +48,30 @@ test "a closed grant is only removed once its retention has ended" {
   closed = grant.Ending { closes_at: noon - 1h, forget_at: noon, is_reopened: false }
   expect is_allowed(granted_to(ann, closed), State {})
   expect not is_allowed(granted_to(ann, grant.Ending { ..closed, forget_at: noon + 1ms }), State {})
+}
+
+// The server won't start with the pools below, but the exchange doesn't rely on that.
+fn lending(take pool: List<StandIn>) -> Policy {
+  Policy { pool, linger: 10m, cooling: 24h, reopen_for: 24h, retention: 24h }
+}
+
+test "a party's own number is never their stand-in, even if it's put in the pool later" {
+  var state = State {}
+  _ = open_grant(edit state, lending([red]), "t1", real(ann), real(dan), noon)
+  _ = end_trip(edit state, lending([red]), "t1", noon)
+  expect reopen(edit state, lending([ann, dan]), "t1", noon) fails :no_number_free
+}
+
+test "a driver is replaced even if the rider's number has been put in the pool" {
+  var state = State {}
+  _ = open_grant(edit state, lending([red]), "t1", real(ann), real(dan), noon)
+  expect change_driver(edit state, lending([ann, red]), "t1", real(eli), noon).stand_in is none
+  expect exchange.callee(state, real(ann), red, noon) is none
+    and exchange.callee(state, real(dan), red, noon) is none
+
+  // Nor does the driver's own number stop a retry.
+  retried = change_driver(edit state, lending([ann, eli, blue]), "t1", real(eli), noon)
+  expect retried.stand_in == blue
+  expect exchange.callee(state, real(ann), blue, noon) == real(eli)
+  expect exchange.callee(state, real(eli), blue, noon) == real(ann)
 }
