@@ -2,8 +2,8 @@
 import server/scenarios { send_sigterm, start, wait }
 import ./main
 import ./scene {
-  ann, bea, blue, change_driver, dan, eli, end, expect_pool_refused, granted, reached, red, refusal,
-  reopen, usual_settings,
+  ann, are_connected, are_cut_off, ask, bea, blue, change_driver, dan, eli, end,
+  expect_pool_refused, granted, reached, red, refusal, reopen, usual_settings,
 }
 
 with scenarios
@@ -51,5 +51,40 @@ test "someone is known until both retention and cooling end, even while the serv
     start(["POOL={dan}"])
     expect refusal(reopen("t1")) == "404 no_grant"
     expect granted("t2", bea, eli) == dan
+  })
+}
+
+test "a number that a reopening leaves while it's open cools from the move" {
+  with_server(["COOLING=3s"], () => {
+    _ = granted("t1", ann, dan)
+    _ = end("t1")
+    start(["POOL={blue}"])
+    reopened = reopen("t1")
+    expect reopened.text_at("status") == "reopened" and reopened.text_at("stand_in") == blue
+    expect are_cut_off(ann, dan, red)
+
+    start(["POOL={red}"])
+    wait(2s)
+    expect refusal(ask("t2", ann, eli)) == "409 no_number_free"
+    expect refusal(ask("t3", bea, dan)) == "409 no_number_free"
+    wait(2s)
+    expect granted("t2", ann, eli) == red and granted("t3", bea, dan) == red
+    expect are_connected(ann, dan, blue)
+  })
+}
+
+test "a number that a reopening leaves once it has closed cools from the closing" {
+  with_server(["LINGER=0s", "COOLING=4s"], () => {
+    _ = granted("t1", ann, dan)
+    _ = end("t1")
+    start(["POOL={blue}"])
+    wait(2s)
+    expect reopen("t1").text_at("stand_in") == blue
+
+    start(["POOL={red}"])
+    wait(1s)
+    expect refusal(ask("t2", ann, eli)) == "409 no_number_free"
+    wait(2s)
+    expect granted("t2", ann, eli) == red
   })
 }
