@@ -238,7 +238,8 @@ fn Model.reopen(edit self, trip: Trip) {
     ending.shown = closing_time(reply, sent_at, @periods.reopen_for)
   }
 
-  @past.push(known)
+  cools_at = if known.is_closed(@now) { known.cools_at } else { @now + @periods.cooling }
+  @past.push(Conversation { ..known, cools_at })
   @begin(@ended(Conversation { ..known, stand_in }, ending))
   @expect_grant(reply, 200, trip)
 }
@@ -334,6 +335,22 @@ test "the server agrees with the model on what happens after any change of setti
     actions.extend([:pass(1), :ask(:third, :a, :d), :ask(:third, :d, :c), :change(:third, :c)])
   }
 
+  agrees_with_model(actions)
+}
+
+// The first trip's number is red or blue, so one of these pools moves it.
+test "the server agrees with the model on when a number that a reopening left is free" {
+  set_time_limit(120s)
+  var actions: List<Action> = [
+    :end(:second),
+    :restart(:both, each(Periods.all), 3),
+    :reopen(:first),
+    :restart(each(:only_red, :only_blue), each(Periods.all), each(0, 1)),
+    :reopen(:first),
+    :restart(:both, :usual, 0),
+  ]
+
+  for _ in 0..8 { actions.extend([:ask(:third, :a, :d), :pass(1)]) }
   agrees_with_model(actions)
 }
 

@@ -190,19 +190,26 @@ spec fn State.has_no_idle_lease(self) -> Bool {
 
 pub proof fn starts_with_no_idle_lease() { claim State {}.has_no_idle_lease() }
 
-// A lease ends just one cooling period after its grant closes, or after now if its grant has left
-// it.
-spec fn State.ends_on_time(
-  self,
+// A lease ends just one cooling period after its number stops working. That's when its grant
+// closes, or now if an open grant is leaving it. Nothing else moves its end.
+spec fn ends_on_time(
+  before: State,
+  after: State,
   caller: RealNumber,
   stand_in: StandIn,
   now: Moment,
   cooling: Period,
 ) -> Bool {
-  held = @lease(caller, stand_in) else return true
-  grant = @grant_using(caller, stand_in, held) else return held.free_at == now + cooling
-  ending = grant.ending else return held.free_at is none
-  held.free_at == ending.closes_at + cooling
+  held = after.lease(caller, stand_in) else return true
+  is_unchanged = before.lease(caller, stand_in) == held
+  old_grant = before.grant_using(caller, stand_in, held)
+  if after.grant_using(caller, stand_in, held) is some(grant) {
+    if is_unchanged and old_grant == grant { return true }
+    ending = grant.ending else return held.free_at is none
+    return held.free_at == ending.closes_at + cooling
+  }
+
+  if old_grant is some(was) and was.is_open(now) { held.free_at == now + cooling } else { is_unchanged }
 }
 
 spec fn State.grant_using(self, caller: RealNumber, stand_in: StandIn, held: Lease) -> Grant? {
@@ -243,12 +250,10 @@ pub State is saved_state.Stored {
         if least <= cooling { may_follow(before, after, tx.now, least) }
       }
 
-      // No change writes a lease that lasts longer than it has to, which would run the pool out
-      // early. One that a change leaves alone keeps its end, even if a reopening moves its grant.
+      // No lease lasts longer than it has to, which would run the pool out early.
       proved require if before.has_no_idle_lease() { after.has_no_idle_lease() }
       proved require every caller: RealNumber, stand_in: StandIn {
-        after.lease(caller, stand_in) == before.lease(caller, stand_in)
-          or after.ends_on_time(caller, stand_in, tx.now, cooling)
+        ends_on_time(before, after, caller, stand_in, tx.now, cooling)
       }
     }
   }
