@@ -1,7 +1,6 @@
 # Notes
 
 ## Open questions for the owner
-- **Should a reopening move an open grant off a number that has left `POOL`?** Here it does, so that the number can be retired. The old one stops at once, but cools from when the grant was to close. If it's put back in `POOL`, a party can be refused it for up to `LINGER` or `REOPEN_FOR` longer than `COOLING`. It could cool from the move, or the grant could keep it.
 
 ## Rules that must always hold
 1. When I call a stand-in I reach at most one person, and if they call it back they reach me.
@@ -11,6 +10,7 @@
 5. While my grant is open its number works, whatever happens on other trips, and even after a crash.
 6. I'm only left without a number when none in the pool is free for both of us.
 7. The service never lends anyone the real number of someone it still knows.
+8. A stand-in is free for me again exactly `COOLING` after it stopped working for me, never sooner and never later.
 
 ## Other rules
 - A person is their phone number, so someone who both rides and drives has one set of stand-ins.
@@ -20,7 +20,7 @@
 - Once a trip has ended, only a reopening gets it a number.
 - Nothing closes a grant early.
 - The default periods are those in README.md.
-- A number starts to cool when it stops working: when its grant closes, or when the driver is replaced. A reopening that moves an open grant is the exception, as above.
+- A number starts to cool when it stops working: when its grant closes, when the driver is replaced, or when a reopening moves its grant to another number while it's open.
 - The same two people on the same trip are one conversation. They may get its number back while it cools, on a reopening or when a replaced driver returns.
 - A grant stays open until dispatch ends its trip, however long that takes.
 - Ending a trip again changes nothing, even once it has been reopened. Reopening again extends the time.
@@ -28,7 +28,7 @@
 - A grant reopens with the trip's last driver, and the driver can't be changed once the trip has ended.
 - A closed grant's `stand_in` is null.
 - Every call that leads nowhere gets the same `no_route`, whatever the reason.
-- A number that's taken out of `POOL` keeps working for its open grants, but isn't picked again, even for a reopening.
+- A number that's taken out of `POOL` keeps working for its open grants, but isn't picked again, so a reopening moves its grant to another.
 - A number that's in `POOL` can't join a trip, as its rider or its driver, but one that has left it can.
 - A changed period applies to later endings, reopenings and changes of driver. Times that are saved stay as they are, except that a conversation that gets its number back starts to cool afresh when it next stops.
 - A grant is forgotten by a job, so after a stop it can still be shown or reopened past `RETENTION` until that catches up. Its number goes on cooling.

@@ -57,7 +57,7 @@ A refusal is `{error, message}`: 400 for a malformed body, 401 or 403 for the wr
 - A call only connects an open grant's current rider and driver, on its stand-in. At that moment, calling back reaches the caller.
 - Someone who dials a stand-in twice within a cooling period never reaches two different people. Nor is that stand-in theirs on two trips within the period.
 - An open grant's stand-in works in both directions.
-- A number is free again exactly `COOLING` after its driver is replaced, or after its grant closes. If a reopening moves an open grant off it, it may be held until `COOLING` after the grant was to close. Only a trip that's under way holds one with no end.
+- A number is free again exactly `COOLING` after it stops working, which is when its grant closes, its driver is replaced or a reopening moves its open grant to another. Only a trip that's under way holds one with no end.
 - A grant keeps its rider, and isn't removed until `RETENTION` after it closes.
 
 **Proved of dispatch's requests,** in the functions that decide them:

@@ -202,11 +202,27 @@ pub fn reopen(edit state: State, policy: Policy, trip: TripId, now: Moment) -> G
 
   var grant = state.grants.get(trip) else fail Refusal.no_grant
   ending = grant.ending else fail Refusal.trip_not_ended
-  grant.stand_in = pick(state, policy.pool, trip, grant, now) else fail Refusal.no_number_free
+  stand_in = pick(state, policy.pool, trip, grant, now) else fail Refusal.no_number_free
+
+  // A closed grant's number has been cooling since it closed.
+  if grant.is_open(now) and grant.stand_in is some(last) and last != stand_in {
+    cooled = now + policy.cooling
+    end_lease(edit state, grant.rider, last, Lease { trip, callee: grant.driver, free_at: cooled })
+    end_lease(edit state, grant.driver, last, Lease { trip, callee: grant.rider, free_at: cooled })
+  }
+
+  grant.stand_in = stand_in
   closes_at = max(ending.closes_at, now + policy.reopen_for)
   grant.ending = ending_at(policy, closes_at, is_reopened: true)
   save(edit state, policy, trip, grant)
   grant
+}
+
+// If the clock is set back, a grant can look open after a party's lease has gone to another.
+fn end_lease(edit state: State, caller: RealNumber, stand_in: StandIn, take ended: Lease) {
+  if state.lease(caller, stand_in) is some(held) and held.is_for(ended.trip, ended.callee) {
+    state.put_lease(caller, stand_in, ended)
+  }
 }
 
 fn ending_at(policy: Policy, closes_at: Moment, is_reopened: Bool) -> Ending {

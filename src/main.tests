@@ -149,6 +149,10 @@ test "setting the clock back doesn't cross two conversations" {
     _ = granted("t2", ann, eli)
     move_clock(-25h)
     expect are_connected(ann, eli, red) and reached(dan, red) is none
+
+    start(["POOL={red},{blue}"])
+    expect reopen("t1").text_at("stand_in") == blue
+    expect are_connected(ann, eli, red) and are_connected(ann, dan, blue)
   })
 }
 

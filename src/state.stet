@@ -209,7 +209,11 @@ spec fn ends_on_time(
     return held.free_at == ending.closes_at + cooling
   }
 
-  if old_grant is some(was) and was.is_open(now) { held.free_at == now + cooling } else { is_unchanged }
+  if old_grant is some(was) and was.is_open(now) {
+    held.free_at == now + cooling
+  } else {
+    is_unchanged
+  }
 }
 
 spec fn State.grant_using(self, caller: RealNumber, stand_in: StandIn, held: Lease) -> Grant? {
