@@ -49,7 +49,7 @@ pub fn open_grant(
   claim if succeeds { state.grants.row(trip) == result } else { identical(state, old state) }
 
   // A valid request is only refused if the pool has run out.
-  claim if (old state).grants.row(trip) is some(was) {
+  claim if (old state).kept_grant(trip, now) is some(was) {
     if was.rider == rider and was.driver == driver {
       succeeds and identical(state, old state)
     } else {
@@ -95,7 +95,7 @@ pub fn change_driver(
   claim if succeeds { state.grants.row(trip) == result } else { identical(state, old state) }
 
   // A valid request is never refused.
-  claim if (old state).grants.row(trip) is some(was) {
+  claim if (old state).kept_grant(trip, now) is some(was) {
     if was.ending is not none {
       fails :trip_ended
     } else if driver == was.rider {
@@ -147,7 +147,7 @@ pub fn change_driver(
 pub fn end_trip(edit state: State, policy: Policy, trip: TripId, now: Moment) -> Grant {
   claim changes_only(old state, state, trip)
   claim if succeeds { state.grants.row(trip) == result } else { identical(state, old state) }
-  claim if (old state).grants.row(trip) is some(was) {
+  claim if (old state).kept_grant(trip, now) is some(was) {
     if was.ending is not none {
       succeeds and identical(state, old state)
     } else {
@@ -178,7 +178,7 @@ pub fn reopen(edit state: State, policy: Policy, trip: TripId, now: Moment) -> G
   claim if succeeds { state.grants.row(trip) == result } else { identical(state, old state) }
 
   // A valid request is only refused if the pool has run out.
-  claim if (old state).grants.row(trip) is some(was) {
+  claim if (old state).kept_grant(trip, now) is some(was) {
     if was.ending is some(ended) {
       if succeeds {
         result.rider == was.rider

@@ -40,6 +40,7 @@ type Action =
   | end(Trip)
   | reopen(Trip)
   | pass(Hours)
+  | outrun_cleanup(Hours)
   | crash
   | restart(Pool, Periods, HoursStopped)
 
@@ -303,6 +304,7 @@ fn agrees_with_model(actions: [Action]) {
           model.pass(hours)
           wait(3s)  // for the cleanup to notice
         }
+        :outrun_cleanup(hours) => model.pass(hours)
         :crash => {
           power_loss()
           start([])
@@ -362,4 +364,20 @@ test "the server agrees with the model on when it has forgotten someone" {
   pool: Pool = each(:with_a_person, :with_drivers)
   for _ in 0..11 { actions.push(:restart(pool, periods, 1)) }
   agrees_with_model(actions + [:ask(:third, :a, :d), :ask(:first, :a, :b)])
+}
+
+// Generated actions seldom meet a grant that's waiting for the cleanup.
+test "the server agrees with the model on each request as a grant's retention ends" {
+  set_time_limit(120s)
+  request: Action = each(
+    :ask(:first, :a, :c),
+    :ask(:first, :a, :d),
+    :ask(:first, :b, :d),
+    :change(:first, :d),
+    :end(:first),
+    :reopen(:first),
+  )
+
+  // The first trip's grant is kept for six hours.
+  agrees_with_model([:pass(3), :outrun_cleanup(each(2, 3)), request, :pass(1), request])
 }

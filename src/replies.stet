@@ -51,7 +51,7 @@ pub fn carry_out(
 }
 
 pub fn show(state: State, trip: TripId, now: Moment) -> Response {
-  claim succeeds == (state.grants.row(trip) is not none)
+  claim succeeds == (state.kept_grant(trip, now) is not none)
   claim if succeeds { shows_grant(result, state, trip, now) }
   claim if fails error.Error(failure) { is_fixed_refusal(failure) }
 

@@ -227,15 +227,17 @@ pub State is saved_state.Stored {
   fn rules(before: State, after: State, edit tx: Tx) {
     State { grants, leases } = after
 
-    same_rider = grants.all_changes(before.grants, (_, old_grant, new_grant) => {
+    is_retained = grants.all_changes(before.grants, (_, old_grant, new_grant) => {
       was = old_grant else return true
-      if new_grant is some(grant) { return grant.rider == was.rider }
-      was.ending is some(ending) and ending.forget_at <= tx.now
+
+      // Past its retention, a grant can only be removed, or give way to a new trip's.
+      if was.ending is some(ending) and ending.forget_at <= tx.now { return new_grant?.ending is none }
+      new_grant?.rider == was.rider
     })
 
-    kept_rider =
-      tx.keeps_rule("a grant keeps its rider, and is kept until its retention ends", same_rider)
-    proved require kept_rider
+    kept_retention =
+      tx.keeps_rule("a grant keeps its rider until its retention ends, and is then gone", is_retained)
+    proved require kept_retention
 
     cooling = settings.Given<Policy>.get().cooling
     all_cool = leases.all_changes(before.leases, (_, old_lease, new_lease) => {

@@ -50,6 +50,16 @@ test "a closed grant is only removed once its retention has ended" {
   expect not is_allowed(granted_to(ann, grant.Ending { ..closed, forget_at: noon + 1ms }), State {})
 }
 
+test "a grant past its retention isn't reopened, and only then can another take its id" {
+  closed = grant.Ending { closes_at: noon - 1h, forget_at: noon, is_reopened: false }
+  retained = grant.Ending { ..closed, forget_at: noon + 1ms }
+  reopened = grant.Ending { closes_at: noon + 1h, forget_at: noon + 2h, is_reopened: true }
+  expect not is_allowed(granted_to(ann, closed), granted_to(ann, reopened))
+  expect is_allowed(granted_to(ann, retained), granted_to(ann, reopened))
+  expect is_allowed(granted_to(ann, closed), granted_to(bea))
+  expect not is_allowed(granted_to(ann, retained), granted_to(bea))
+}
+
 // The server won't start with the pools below, but the exchange doesn't rely on that.
 fn lending(take pool: List<StandIn>) -> Policy {
   Policy { pool, linger: 10m, cooling: 24h, reopen_for: 24h, retention: 24h }
