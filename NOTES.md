@@ -11,6 +11,7 @@
 6. I'm only left without a number when none in the pool is free for both of us.
 7. The service never lends anyone the real number of someone it still knows.
 8. A stand-in is free for me again exactly `COOLING` after it stopped working for me, never sooner and never later.
+9. Once my grant's retention has ended, nobody can see it or reopen it.
 
 ## Other rules
 - A person is their phone number, so someone who both rides and drives has one set of stand-ins.
@@ -31,6 +32,6 @@
 - A number that's taken out of `POOL` keeps working for its open grants, but isn't picked again, so a reopening moves its grant to another.
 - A number that's in `POOL` can't join a trip, as its rider or its driver, but one that has left it can.
 - A changed period applies to later endings, reopenings and changes of driver. Times that are saved stay as they are, except that a conversation that gets its number back starts to cool afresh when it next stops.
-- A grant is forgotten by a job, so after a stop it can still be shown or reopened past `RETENTION` until that catches up. Its number goes on cooling.
+- From the moment that `RETENTION` ends, every route treats the trip as having no grant, so its id can be used again. Its number goes on cooling.
 - A token that's in both lists counts only as dispatch's.
 - The service trusts the machine's clock. One that runs ahead ends cooling and retention early, and putting it right doesn't bring them back. Setting it back can make a closed grant show its old stand-in, which works again only if neither party has since been lent it for something else.

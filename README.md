@@ -58,12 +58,13 @@ A refusal is `{error, message}`: 400 for a malformed body, 401 or 403 for the wr
 - Someone who dials a stand-in twice within a cooling period never reaches two different people. Nor is that stand-in theirs on two trips within the period.
 - An open grant's stand-in works in both directions.
 - A number is free again exactly `COOLING` after it stops working, which is when its grant closes, its driver is replaced or a reopening moves its open grant to another. Only a trip that's under way holds one with no end.
-- A grant keeps its rider, and isn't removed until `RETENTION` after it closes.
+- A grant keeps its rider, and isn't removed, until `RETENTION` after it closes. From then on it can't be reopened.
 
 **Proved of dispatch's requests,** in the functions that decide them:
 - A valid request to open or reopen a grant gets a number from the pool, unless each one is in use or cooling for another conversation of a party's, or is a party's own.
 - Until its trip ends, a grant's driver can always be changed, even if no number is free, unless the new driver's number is the rider's or is in `POOL`. The old driver is then cut off from the grant's old number.
 - Ending a trip that has a grant always succeeds, and the first time sets it to close after `LINGER`. Reopening sets it to close after `REOPEN_FOR`, unless it was to close later.
+- From the moment that a grant's retention ends, each request treats its trip as having no grant.
 - A refusal changes nothing, and no request changes another trip's grant.
 
 **Proved of what the routes send:**
@@ -78,6 +79,6 @@ A refusal is `{error, message}`: 400 for a malformed body, 401 or 403 for the wr
 - `trip` is sent back as it came, and so is the name of an unknown field in a body, so dispatch mustn't put a real number in either.
 - They don't cover the number of someone whom the service has never met or has forgotten.
 
-**Also checked at every save,** even if the clock has been set back: that no number is reused before it has cooled, and that a grant keeps its rider and isn't removed early.
+**Also checked at every save,** even if the clock has been set back: that no number is reused before it has cooled, and that a grant keeps its rider, isn't removed early and isn't reopened past its retention.
 
 **Only tested:** that each route turns its path and body into the right command, and passes on the latest state, the time and the operator's settings, who may call it, a reply's `status` and `closes_at` and which HTTP status it has, that the library's errors and the logs hold no real number, the format of numbers and settings, which free number is picked, that old rows do get removed, that people can be cut off when memory is full, and that saved grants survive crashes and races. The tests also compare the whole server's replies with a plain model of the spec, across restarts that change `POOL` and the periods.

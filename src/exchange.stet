@@ -69,7 +69,7 @@ pub fn open_grant(
     (fails :no_number_free) and has_run_out(old state, policy.pool, trip, rider, driver, now)
   }
 
-  if state.grants.get(trip) is some(existing) {
+  if state.grant(trip, now) is some(existing) {
     if existing.rider != rider or existing.driver != driver { fail Refusal.grant_exists }
     return existing
   }
@@ -130,7 +130,7 @@ pub fn change_driver(
     }
   }
 
-  current = state.grants.get(trip) else fail Refusal.no_grant
+  current = state.grant(trip, now) else fail Refusal.no_grant
   if current.ending is not none { fail Refusal.trip_ended }
   if current.driver == driver and current.stand_in is not none { return current }
 
@@ -164,7 +164,7 @@ pub fn end_trip(edit state: State, policy: Policy, trip: TripId, now: Moment) ->
     fails :no_grant
   }
 
-  var grant = state.grants.get(trip) else fail Refusal.no_grant
+  var grant = state.grant(trip, now) else fail Refusal.no_grant
   if grant.ending is not none { return grant }
 
   grant.ending = ending_at(policy, now + policy.linger, is_reopened: false)
@@ -200,7 +200,7 @@ pub fn reopen(edit state: State, policy: Policy, trip: TripId, now: Moment) -> G
     fails :no_grant
   }
 
-  var grant = state.grants.get(trip) else fail Refusal.no_grant
+  var grant = state.grant(trip, now) else fail Refusal.no_grant
   ending = grant.ending else fail Refusal.trip_not_ended
   stand_in = pick(state, policy.pool, trip, grant, now) else fail Refusal.no_number_free
 

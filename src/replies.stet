@@ -37,7 +37,7 @@ pub fn carry_out(
       or exchange.end_trip failed
       or exchange.reopen failed)
 
-  status: http.Success = if state.grants.has(trip) { 200 } else { 201 }
+  status: http.Success = if state.grant(trip, now) is not none { 200 } else { 201 }
   grant = match command {
     :open_grant(rider, driver) => exchange.open_grant(edit state, policy, trip, rider, driver, now)
     :change_driver(driver) => exchange.change_driver(edit state, policy, trip, driver, now)
@@ -55,7 +55,7 @@ pub fn show(state: State, trip: TripId, now: Moment) -> Response {
   claim if succeeds { shows_grant(result, state, trip, now) }
   claim if fails error.Error(failure) { is_fixed_refusal(failure) }
 
-  grant = state.grants.get(trip) else fail refused(:no_grant)
+  grant = state.grant(trip, now) else fail refused(:no_grant)
   http.json_of(200, grant.view(trip, now))
 }
 

@@ -4,13 +4,13 @@ import server/http
 import server/jobs
 import server/saved_state { Tx }
 import server/store
-import ./grant { Grant }
+import ./grant { Grant, TripId }
 import ./lease { Lease }
 import ./numbers { RealNumber, StandIn }
 import ./policy { Period, Policy }
 
 pub type State {
-  // By trip.
+  // By trip. A request reads it with `State.grant`.
   pub grants: store.Table<Text, Grant, store.InMemory, GrantIndexes> = store.Table(),
   // By caller and stand-in, so that those two together never lead to more than one person.
   leases: store.Table<(Text, Text), Lease, store.InMemory, LeaseIndexes> = store.Table(),
@@ -32,8 +32,8 @@ pub LeaseIndexes is store.Indexes<(Text, Text), Lease> {
   fn add_keys(edit self, _key: (Text, Text), held: Lease) { @free_at.add(held.free_at) }
 }
 
-// Removes the rows that are no longer needed, since they hold real numbers. Calls and cooling go by
-// the times in the rows, so they don't depend on when this runs.
+// Removes the rows that are no longer needed, since they hold real numbers. Calls, cooling and
+// retention go by the times in the rows, so they don't depend on when this runs.
 pub fn add_cleanup(edit router: http.Router<Text>) {
   router.background(
     () => jobs.when_due(database, state => state.grants.times(it => it.forget_at), forget_grant)
@@ -51,6 +51,12 @@ fn forget_grant(edit state: State, edit tx: Tx, trip: Text) {
 
 fn forget_lease(edit state: State, edit tx: Tx, key: (Text, Text)) {
   if state.leases.get(key) is some(held) and held.has_cooled(tx.now) { state.leases.remove(key) }
+}
+
+// A row that's past its retention is only waiting for the cleanup.
+pub fn State.grant(self, trip: TripId, now: Moment) -> Grant? {
+  found = try @grants.get(trip)
+  if found.is_past_retention(now) { none } else { found }
 }
 
 pub fn State.lease(self, caller: RealNumber, stand_in: StandIn) -> Lease? {
@@ -231,12 +237,17 @@ pub State is saved_state.Stored {
       was = old_grant else return true
 
       // Past its retention, a grant can only be removed, or give way to a new trip's.
-      if was.ending is some(ending) and ending.forget_at <= tx.now { return new_grant?.ending is none }
+      if was.ending is some(ending) and ending.forget_at <= tx.now {
+        return new_grant?.ending is none
+      }
+
       new_grant?.rider == was.rider
     })
 
-    kept_retention =
-      tx.keeps_rule("a grant keeps its rider until its retention ends, and is then gone", is_retained)
+    kept_retention = tx.keeps_rule(
+      "a grant keeps its rider until its retention ends, and is then gone",
+      is_retained,
+    )
     proved require kept_retention
 
     cooling = settings.Given<Policy>.get().cooling
