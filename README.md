@@ -45,7 +45,7 @@ Numbers are in E.164, as in `+14155550123`. `:trip` is dispatch's own id, of up 
 | `POST /grants/:trip/end` | | Ends the trip, and lets the grant linger |
 | `POST /grants/:trip/reopen` | | Reopens an ended trip's grant, on its last stand-in if that's still free |
 
-Each returns `{trip, status, stand_in, closes_at}`, which is safe to show to either party. The status is `active`, `needs_number`, `lingering`, `reopened` or `closed`. A write that succeeded and is repeated within a day, with the same `idempotency-key` header, gets its first reply, even if the grant has changed since. So use a new key to retry a `needs_number`, and after a late retry, `GET` the grant before you show its number.
+Each returns `{trip, status, stand_in, closes_at}`, which is safe to show to either party. The status is `active`, `needs_number`, `lingering`, `reopened` or `closed`. A write that succeeded and is repeated within a day, with the same `idempotency-key` header, gets its first reply, even if the grant has changed since, or 404 `no_grant` if its retention has ended and the trip has no new one. So use a new key to retry a `needs_number`, and after a late retry, `GET` the grant before you show its number.
 
 The phone system sends `POST /calls/route` with `{caller, stand_in}`, and gets `{connect_to, caller_id}`. It has to show the callee `caller_id`, and never the caller's own number. `GET /healthz` needs no token.
 

@@ -53,10 +53,11 @@ fn reopen(by: Dispatch, request: Request, trip: TripInPath) -> Response {
 
 fn save(by: Dispatch, request: Request, trip: TripId, command: Command) -> Response {
   claim if fails Error(failure) {
-    any Database<State>.write failed Error(refusal) { identical(failure, refusal) }
+    (any Database<State>.write failed Error(refusal) { identical(failure, refusal) })
+      or (any replies.show failed Error(refusal) { identical(failure, refusal) })
   }
 
-  database.write(request, by.caller, (state, tx) => {
+  response = database.write(request, by.caller, (state, tx) => {
     claim if succeeds {
       last replies.carry_out returned reply and identical(result, reply)
     }
@@ -72,4 +73,8 @@ fn save(by: Dispatch, request: Request, trip: TripId, command: Command) -> Respo
     if command is :change_driver(_) | :end_trip { tx.allow_when_full() }
     replies.carry_out(edit state, policy, trip, command, tx.now)
   })
+
+  // The first reply to an idempotency key may outlast its grant, so refuse it once that's gone.
+  if response.is_repeat { _ = replies.show(database.state(), trip, Clock.now()) }
+  response
 }

@@ -96,3 +96,13 @@ test "a write that's repeated with its key doesn't show a grant past its retenti
     expect refusal(show("t1")) == "404 no_grant" and refusal(show("t2")) == "404 no_grant"
   })
 }
+
+test "a repeat that races the write that opens a grant gets the same reply" {
+  with_closed_grant(() => {
+    keyed = dispatcher().with_header("idempotency-key", "once")
+    set_disk_fault(:slow(100ms))
+    replies =
+      simulate(only: [], () => tasks.map_index(3, _ => keyed.put("/grants/t2", parties(bea, eli))))
+    expect replies.all(reply => reply.status() == 201 and reply.body == replies[0].body)
+  })
+}
