@@ -60,6 +60,10 @@ A refusal is `{error, message}`: 400 for a malformed body, 401 or 403 for the wr
 - A number is free again exactly `COOLING` after it stops working, which is when its grant closes, its driver is replaced or a reopening moves its open grant to another. Only a trip that's under way holds one with no end.
 - A grant keeps its rider, and isn't removed, until `RETENTION` after it closes. From then on it can't be reopened.
 
+**Proved of the pool:**
+- The check at the start refuses a pool just when it has the number of someone who's still known, and finds the first one.
+- Once that has passed, nobody whose number is in the pool becomes known, and a grant only ever gets a number from the pool. So no known person's number is lent.
+
 **Proved of dispatch's requests,** in the functions that decide them:
 - A valid request to open or reopen a grant gets a number from the pool, unless each one is in use or cooling for another conversation of a party's, or is a party's own.
 - Until its trip ends, a grant's driver can always be changed, even if no number is free, unless the new driver's number is the rider's or is in `POOL`. The old driver is then cut off from the grant's old number.
@@ -75,10 +79,10 @@ A refusal is `{error, message}`: 400 for a malformed body, 401 or 403 for the wr
 
 **Where the proofs stop:**
 - They trust Stet's store and HTTP library, so they don't cover a refusal that the library makes, such as a 400 or a 507, or its replay of a reply for an idempotency key. They say nothing of a request that panics, or of how long one takes.
-- Those of cooling, and that open grants and the numbers shown work, assume that the store began empty and that the clock is never set back. If `COOLING` changes, the shortest period is the one that's proved.
+- Those of cooling, and that open grants and the numbers shown work, assume that the store began empty. They and those of the pool assume that the clock is never set back. If `COOLING` changes, the shortest period is the one that's proved.
 - `trip` is sent back as it came, and so is the name of an unknown field in a body, so dispatch mustn't put a real number in either.
-- They don't cover the number of someone whom the service has never met or has forgotten.
+- They don't cover the number of someone whom the service had never met or had forgotten when it was lent. Its grants keep that number even if its owner joins a trip after it has left `POOL`.
 
 **Also checked at every save,** even if the clock has been set back: that no number is reused before it has cooled, and that a grant keeps its rider, isn't removed early and isn't reopened past its retention.
 
-**Only tested:** that each route turns its path and body into the right command, and passes on the latest state, the time and the operator's settings, who may call it, a reply's `status` and `closes_at` and which HTTP status it has, that the library's errors and the logs hold no real number, the format of numbers and settings, which free number is picked, that old rows do get removed, that people can be cut off when memory is full, and that saved grants survive crashes and races. The tests also compare the whole server's replies with a plain model of the spec, across restarts that change `POOL` and the periods.
+**Only tested:** that the server checks its pool before it answers, and what a refused start prints, that a repeated write is refused once its grant is gone, that each route turns its path and body into the right command, and passes on the latest state, the time and the operator's settings, who may call it, a reply's `status` and `closes_at` and which HTTP status it has, that the library's errors and the logs hold no real number, the format of numbers and settings, which free number is picked, that old rows do get removed, that people can be cut off when memory is full, and that saved grants survive crashes and races. The tests also compare the whole server's replies with a plain model of the spec, across restarts that change `POOL` and the periods.

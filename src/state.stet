@@ -149,6 +149,16 @@ pub spec fn State.knows_none_of(self, pool: [StandIn], now: Moment) -> Bool {
   every number in pool { not @knows(number, now) }
 }
 
+pub proof fn nobody_becomes_known_by_waiting(
+  state: State,
+  pool: [StandIn],
+  now: Moment,
+  later: Moment,
+) {
+  require now <= later, state.knows_none_of(pool, now)
+  claim state.knows_none_of(pool, later)
+}
+
 // Both parties of each open grant hold its stand-in, until `cooling` after it closes.
 pub spec fn State.is_valid(self, now: Moment, cooling: Period) -> Bool {
   every trip: Text {
@@ -250,7 +260,8 @@ pub State is saved_state.Stored {
     )
     proved require kept_retention
 
-    cooling = settings.Given<Policy>.get().cooling
+    policy = settings.Given<Policy>.get()
+    cooling = policy.cooling
     all_cool = leases.all_changes(before.leases, (_, old_lease, new_lease) => {
       respects_cooling(old_lease, new_lease, tx.now, cooling)
     })
@@ -271,6 +282,18 @@ pub State is saved_state.Stored {
       proved require if before.has_no_idle_lease() { after.has_no_idle_lease() }
       proved require every caller: RealNumber, stand_in: StandIn {
         ends_on_time(before, after, caller, stand_in, tx.now, cooling)
+      }
+
+      // The server only starts if it knows nobody in its pool. That stays true, so no change lends
+      // the number of someone who's known.
+      proved require if before.knows_none_of(policy.pool, tx.now) {
+        after.knows_none_of(policy.pool, tx.now)
+      }
+
+      proved require every trip: Text {
+        if after.kept_grant(trip, tx.now)?.stand_in is some(number) {
+          policy.pool.has(number) or before.kept_grant(trip, tx.now)?.stand_in == number
+        }
       }
     }
   }
