@@ -1,6 +1,8 @@
 # Notes
 
 ## Open questions for the owner
+- **Should someone be able to join a trip while their number is still another grant's stand-in?** Here they can, once it has left `POOL`. It's never lent again, but the grants that were lent it before the service knew its owner go on showing it, perhaps to the owner's own rider. Refusing would leave the owner without a trip until those grants close.
+- **Should a repeated write be refused once its trip's id has been used again?** Here it gets its first reply, which is the forgotten grant's `{trip, status, stand_in, closes_at}`, against rule 9. That takes the old request and key, within a day, after both the end of `RETENTION` and a new grant under the same id. The stored reply doesn't say which grant it came from.
 
 ## Rules that must always hold
 1. When I call a stand-in I reach at most one person, and if they call it back they reach me.
