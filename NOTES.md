@@ -24,7 +24,7 @@
 - Nothing closes a grant early.
 - The default periods are those in README.md.
 - A number starts to cool when it stops working: when its grant closes, when the driver is replaced, or when a reopening moves its grant to another number while it's open.
-- The same two people on the same trip are one conversation. They may get its number back while it cools, on a reopening or when a replaced driver returns.
+- The same two people on the same trip are one conversation. They may get its number back while it cools, on a reopening, when a replaced driver returns, or when a forgotten trip's id is used for them again.
 - A grant stays open until dispatch ends its trip, however long that takes.
 - Ending a trip again changes nothing, even once it has been reopened. Reopening again extends the time.
 - Asking for a grant again returns it as it is, even if it has closed. After a change of driver, the request has to name the new one.
