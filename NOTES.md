@@ -1,8 +1,7 @@
 # Notes
 
 ## Open questions for the owner
-- **Should someone be able to join a trip while their number is still another grant's stand-in?** Here they can, once it has left `POOL`. It's never lent again, but the grants that were lent it before the service knew its owner go on showing it, perhaps to the owner's own rider. Refusing would leave the owner without a trip until those grants close.
-- **Should a repeated write be refused once its trip's id has been used again?** Here it gets its first reply, which is the forgotten grant's `{trip, status, stand_in, closes_at}`, against rule 9. That takes the old request and key, within a day, after both the end of `RETENTION` and a new grant under the same id. The stored reply doesn't say which grant it came from.
+- **Should a repeated write to a block be refused once what it names is gone?** Here it gets its first reply for a day, and isn't run again. So a late repeat of a `PUT` gets 201 for a block that has since been lifted. And if `RETENTION` is under a day, its `trips` may have the id of a forgotten trip, though nothing of that trip's grant.
 
 ## Rules that must always hold
 1. When I call a stand-in I reach at most one person, and if they call it back they reach me.
@@ -10,21 +9,24 @@
 3. The other party is never shown my real number.
 4. Only my trip's current driver or rider can reach me, and only while its grant is open.
 5. While my grant is open its number works, whatever happens on other trips, and even after a crash.
-6. I'm only left without a number when none in the pool is free for both of us.
-7. The service never lends anyone the real number of someone it still knows.
-8. A stand-in is free for me again exactly `COOLING` after it stopped working for me, never sooner and never later.
-9. Once my grant's retention has ended, nobody can see it or reopen it.
+6. I'm only left without a number when none in the pool is free for both of us, or because of a block between us.
+7. The service never lends anyone the real number of someone it still knows, which includes both people of a block.
+8. A stand-in is free for me again exactly `COOLING` after it stopped working for me, never sooner and never later, even if a block stopped it.
+9. Once my grant's retention has ended, nobody can see it or reopen it. The one exception is a repeated write, below.
+10. While someone and I are blocked, no call connects us, on any trip or any number, even after a crash.
+11. Making or lifting a block never changes my grants with anyone else.
+12. Neither party learns of a block from us: a grant's reply has no field or status for it, and their calls get the usual `no_route`.
 
 ## Other rules
 - A person is their phone number, so someone who both rides and drives has one set of stand-ins.
 - A change of driver gives another stand-in, and cuts the old driver off even if none is free.
-- A change to an invalid driver, such as the rider's number or one in `POOL`, is refused whole, and the old driver stays the trip's driver. If the trip then ends, it's they who linger, and whom a reopening connects.
+- A change to an invalid driver, such as the rider's number, one in `POOL` or someone who's blocked with the rider, is refused whole, and the old driver stays the trip's driver. If the trip then ends, it's they who linger, and whom a reopening connects.
 - The same two people don't share a stand-in across trips.
 - Once a trip has ended, only a reopening gets it a number.
-- Nothing closes a grant early.
+- Only a block closes a grant early.
 - The default periods are those in README.md.
-- A number starts to cool when it stops working: when its grant closes, when the driver is replaced, or when a reopening moves its grant to another number while it's open.
-- The same two people on the same trip are one conversation. They may get its number back while it cools, on a reopening, when a replaced driver returns, or when a forgotten trip's id is used for them again.
+- A number starts to cool when it stops working: when its grant closes, when the driver is replaced, when a block takes it away, or when a reopening moves its grant to another number while it's open.
+- The same two people on the same trip are one conversation. They may get its number back while it cools, on a reopening, when a replaced driver returns, when the driver is sent again after a block, or when a forgotten trip's id is used for them again.
 - A grant stays open until dispatch ends its trip, however long that takes.
 - Ending a trip again changes nothing, even once it has been reopened. Reopening again extends the time.
 - Asking for a grant again returns it as it is, even if it has closed. After a change of driver, the request has to name the new one.
@@ -32,8 +34,14 @@
 - A closed grant's `stand_in` is null.
 - Every call that leads nowhere gets the same `no_route`, whatever the reason.
 - A number that's taken out of `POOL` keeps working for its open grants, but isn't picked again, so a reopening moves its grant to another.
-- A number that's in `POOL` can't join a trip, as its rider or its driver, but one that has left it can.
-- A changed period applies to later endings, reopenings and changes of driver. Times that are saved stay as they are, except that a conversation that gets its number back starts to cool afresh when it next stops.
+- A number that's in `POOL` can't join a trip or a block. One that has left it can, even while older grants still show that number.
+- A changed period applies to later endings, reopenings, changes of driver and blocks. Times that are saved stay as they are, except that a conversation that gets its number back starts to cool afresh when it next stops.
 - From the moment that `RETENTION` ends, every route treats the trip as having no grant, so its id can be used again. Its number goes on cooling.
+- A repeated write may get its first reply even after its id has been used again, so dispatch should wait a day before reusing one.
 - A token that's in both lists counts only as dispatch's.
-- The service trusts the machine's clock. One that runs ahead ends cooling and retention early, and putting it right doesn't bring them back. Setting it back can make a closed grant show its old stand-in, which works again only if neither party has since been lent it for something else.
+- The service trusts the machine's clock. One that runs ahead ends cooling and retention early, and putting it right doesn't bring them back. Setting it back can make a closed grant show its old stand-in, which works again only if neither party has since been lent it for something else, and never while they're blocked.
+- A block is between two people, in both directions, whichever of them rides. It lasts until it's lifted, and they're blocked until their last one is.
+- Each new block cuts off every open grant between the two: an ended trip's closes at that moment, and one that's under way loses its number. So a second block closes a grant whose trip has ended since the first. Sending a block again changes nothing.
+- While two people are blocked, a new grant, a reopening and a change of driver that would put or keep them together get `blocked`. Every other refusal but `no_number_free` comes first, and asking again for a grant that exists still returns it.
+- Lifting a block connects nobody by itself.
+- For an id that's in use, `block_exists` comes before `same_person` and `party_is_stand_in`, as `grant_exists` does.

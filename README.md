@@ -29,7 +29,7 @@ Once it prints `ready`, open a grant, route the rider's call, and end the trip:
 
 The pool needs more numbers than a driver and a rider together use in one cooling period.
 
-The server won't start if `POOL` has the number of someone it still knows: the rider or driver of a grant that isn't past `RETENTION`, or anyone for whom a stand-in is still cooling. It exits with status 2, and names the first such number as `entry N`, counting from 1. **It can't recognize someone it has never met or has forgotten,** and would lend their number like any other, so check `POOL` yourself too.
+The server won't start if `POOL` has the number of someone it still knows: the rider or driver of a grant that isn't past `RETENTION`, or anyone for whom a stand-in is still cooling. It exits with status 2, and names the first such number as `entry N`, counting from 1. **It can't recognize someone it has never met or has forgotten,** and would lend their number like any other, so check `POOL` yourself too. Once a number has left `POOL` its owner may join a trip, but the grants that already had it go on showing it until they close or move, perhaps to the owner's own rider.
 
 Grants are kept in memory, where a GB holds about 2 million trips, or 700,000 while their idempotency keys last. Once it's full, new grants get 507, but calls are still routed, and a reserve lets drivers be changed and trips be ended.
 
@@ -45,7 +45,7 @@ Numbers are in E.164, as in `+14155550123`. `:trip` is dispatch's own id, of up 
 | `POST /grants/:trip/end` | | Ends the trip, and lets the grant linger |
 | `POST /grants/:trip/reopen` | | Reopens an ended trip's grant, on its last stand-in if that's still free |
 
-Each returns `{trip, status, stand_in, closes_at}`, which is safe to show to either party. The status is `active`, `needs_number`, `lingering`, `reopened` or `closed`. A write that succeeded and is repeated within a day, with the same `idempotency-key` header, gets its first reply, even if the grant has changed since, or 404 `no_grant` if its retention has ended and the trip has no new one. So use a new key to retry a `needs_number`, and after a late retry, `GET` the grant before you show its number.
+Each returns `{trip, status, stand_in, closes_at}`, which is safe to show to either party. The status is `active`, `needs_number`, `lingering`, `reopened` or `closed`. A write that succeeded and is repeated within a day, with the same `idempotency-key` header, gets its first reply, even if the grant has changed since, or 404 `no_grant` if its retention has ended and the trip has no new one. So use a new key to retry a `needs_number`, and after a late retry, `GET` the grant before you show its number. A repeat may get its first reply even after its id has been used again, so wait a day before you reuse an id.
 
 The phone system sends `POST /calls/route` with `{caller, stand_in}`, and gets `{connect_to, caller_id}`. It has to show the callee `caller_id`, and never the caller's own number. `GET /healthz` needs no token.
 
