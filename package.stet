@@ -6,7 +6,7 @@ limits src/main.stet
   may read $BACKUP_SENT
   // `including` lets an operator link a subfolder to another disk, which they name in MORE_DATA.
   may edit ($DATA or data) including $MORE_DATA
-  // This gives out a real number as plain text.
-  only src/state may use src/numbers.RealNumber.key_with
+  // These give out a real number as plain text.
+  only src/state may use src/numbers.RealNumber.key_with, src/numbers.RealNumber.pair_key
   // The proofs in guarantees.stet rely on every change being covered.
   nobody may use saved_state.Tx.skip_proof

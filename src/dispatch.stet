@@ -5,11 +5,12 @@ import settings
 import server/http { Request, Response, WithSlashes }
 import server/saved_state { Database }
 import server/verbs { Verbs }
+import ./block { BlockId }
 import ./callers { Dispatch }
 import ./grant { TripId }
 import ./numbers { RealNumber }
 import ./policy { Policy }
-import ./replies { Command }
+import ./replies { BlockCommand, Command }
 import ./state { State, database }
 
 pub fn add_routes(edit router: http.Router<Text>) {
@@ -18,6 +19,9 @@ pub fn add_routes(edit router: http.Router<Text>) {
   router.write("PUT /grants/:trip*/driver", change_driver)
   router.write("POST /grants/:trip*/end", end_trip)
   router.write("POST /grants/:trip*/reopen", reopen)
+  router.write("PUT /blocks/:block*", make_block)
+  router.read("GET /blocks/:block*", show_block)
+  router.write("DELETE /blocks/:block*", lift_block)
 }
 
 // Dispatch chooses its ids, so they may have slashes, which a plain `:trip` would refuse.
@@ -77,4 +81,40 @@ fn save(by: Dispatch, request: Request, trip: TripId, command: Command) -> Respo
   // The first reply to an idempotency key may outlast its grant, so refuse it once that's gone.
   if response.is_repeat { _ = replies.show(database.state(), trip, Clock.now()) }
   response
+}
+
+type BlockInPath = WithSlashes where BlockId.of(it.text) is not none
+
+fn make_block(by: Dispatch, request: Request, block: BlockInPath, parties: Parties) -> Response {
+  save_block(by, request, block.text, :make(parties.rider, parties.driver))
+}
+
+fn show_block(_: Dispatch, block: BlockInPath) -> Response {
+  claim if fails Error(failure) {
+    any replies.show_block failed Error(refusal) { identical(failure, refusal) }
+  }
+
+  replies.show_block(database.state(), block.text)
+}
+
+fn lift_block(by: Dispatch, request: Request, block: BlockInPath) -> Response {
+  save_block(by, request, block.text, :lift)
+}
+
+fn save_block(by: Dispatch, request: Request, id: BlockId, command: BlockCommand) -> Response {
+  claim if fails Error(failure) {
+    any Database<State>.write failed Error(refusal) { identical(failure, refusal) }
+  }
+
+  database.write(request, by.caller, (state, _) => {
+    claim if succeeds {
+      last replies.carry_out_on_block returned reply and identical(result, reply)
+    }
+
+    claim if fails Error(failure) {
+      any replies.carry_out_on_block failed Error(refusal) { identical(failure, refusal) }
+    }
+
+    replies.carry_out_on_block(edit state, settings.Given<Policy>.get(), id, command)
+  })
 }

@@ -1,4 +1,5 @@
-// Draws trip ids, since dispatch chooses them and they have to get through a path.
+// Draws the ids of trips and blocks, since dispatch chooses them and they have to get through a
+// path.
 import server/scenarios
 import ./main
 import ./scene { ann, are_connected, dan, eli, refusal, usual_settings }
@@ -50,11 +51,14 @@ fn check_id(id: Str) {
       scene.end(trip),
       scene.reopen(trip),
       scene.show(trip),
+      scene.block(trip, ann, dan),
+      scene.show_block(trip),
+      scene.lift(trip),
     ]
 
     if expected_refusal(id) is some(expected) {
-      for i, action in ["", "/driver", "/end", "/reopen", ""] {
-        // The library checks a path's length first.
+      for i, action in ["", "/driver", "/end", "/reopen", "", "", "", ""] {
+        // The library checks a path's length first. A block's is as long as its trip's.
         is_too_long = "/grants/{trip}{action}".size > 4096
         expect refusal(replies[i]) == if is_too_long { "414 long_address" } else { expected }
       }
@@ -62,8 +66,9 @@ fn check_id(id: Str) {
       return
     }
 
-    expect replies.map(reply => reply.status()) == [201, 200, 200, 200, 200]
-    for reply in replies { expect reply.text_at("trip") == id }
+    expect replies.map(reply => reply.status()) == [201, 200, 200, 200, 200, 201, 200, 200]
+    for reply in replies[..5] { expect reply.text_at("trip") == id }
+    for reply in replies[5..] { expect reply.text_at("block") == id }
     expect are_connected(ann, eli, replies[4].text_at("stand_in"))
   })
 }

@@ -1,4 +1,5 @@
 // What the service does to its data. Nothing here uses a port.
+import ./block { Block, BlockId }
 import ./grant { Ending, Grant, TripId, hides }
 import ./lease { Lease }
 import ./numbers { RealNumber, StandIn }
@@ -13,6 +14,8 @@ pub type Refusal =
   | no_number_free
   | trip_ended
   | trip_not_ended
+  | block_exists
+  | no_block
 
 // Returns who a call leads to.
 pub fn callee(state: State, caller: RealNumber, stand_in: StandIn, now: Moment) -> RealNumber? {
@@ -216,6 +219,33 @@ pub fn reopen(edit state: State, policy: Policy, trip: TripId, now: Moment) -> G
   grant.ending = ending_at(policy, closes_at, is_reopened: true)
   save(edit state, policy, trip, grant)
   grant
+}
+
+// Asking again for the same two changes nothing, so that dispatch can retry.
+pub fn make_block(
+  edit state: State,
+  policy: Policy,
+  id: BlockId,
+  one: RealNumber,
+  other: RealNumber,
+) -> Block {
+  if state.blocks.get(id) is some(existing) {
+    if not existing.is_between(one, other) { fail Refusal.block_exists }
+    return existing
+  }
+
+  if one == other { fail Refusal.same_person }
+  if policy.lends(one) or policy.lends(other) { fail Refusal.party_is_stand_in }
+  block = Block { one, other }
+  state.blocks.insert(id, block)
+  block
+}
+
+// Returns the block that was lifted.
+pub fn lift_block(edit state: State, id: BlockId) -> Block {
+  block = state.blocks.get(id) else fail Refusal.no_block
+  state.blocks.remove(id)
+  block
 }
 
 // If the clock is set back, a grant can look open after a party's lease has gone to another.

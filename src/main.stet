@@ -21,19 +21,22 @@ import ./state { State, database }
 claim before http.route_answers(_, _, answer) inside http.run_route {
   if answer is :passed(sent) {
     (any replies.show returned reply { identical(sent, reply) })
+      or (any replies.show_block returned reply { identical(sent, reply) })
       or (any calls.connect returned reply { identical(sent, reply) })
       or (any Database<State>.write returned reply { identical(sent, reply) })
   }
 }
 
-claim never uses Database.write except [dispatch.save]
+claim never uses Database.write except [dispatch.save, dispatch.save_block]
 
 fn add_routes(edit router: http.Router<Text>) {
-  // Only these see the stored data, and the first three claim that they add no refusal of their
-  // own.
+  // Only these see the stored data, and all but the last claim that they add no refusal of
+  // their own.
   claim never uses saved_state.Store except [
     dispatch.save,
     dispatch.show_grant,
+    dispatch.save_block,
+    dispatch.show_block,
     calls.route,
     state.add_cleanup,
   ]

@@ -25,6 +25,11 @@ pub fn RealNumber.of_stand_in(stand_in: StandIn) -> RealNumber { RealNumber { te
 
 pub fn RealNumber.is_same_as(self, stand_in: StandIn) -> Bool { @text == stand_in }
 
-// The store's key for this caller and a stand-in. It's the only way to get a real number's text, so
-// package.stet lets only src/state call it.
+// The store's key for this caller and a stand-in. This and `pair_key` are the only ways to get a
+// real number's text, so package.stet lets only src/state call them.
 pub fn RealNumber.key_with(self, stand_in: StandIn) -> (Text, Text) { (@text, stand_in) }
+
+// The store's key for two people, which is the same in either order.
+pub fn RealNumber.pair_key(self, other: RealNumber) -> (Text, Text) {
+  if @text < other.text { (@text, other.text) } else { (other.text, @text) }
+}

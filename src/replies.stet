@@ -1,6 +1,7 @@
-// Every reply and refusal that dispatch gets about a grant. Nothing here uses a port.
+// Every reply and refusal that dispatch gets about a grant or a block. Nothing here uses a port.
 import error
 import server/http { Response }
+import ./block { Block, BlockId, BlockView }
 import ./exchange { Refusal }
 import ./grant { TripId }
 import ./numbers { RealNumber }
@@ -67,6 +68,34 @@ spec fn shows_grant(reply: Response, state: State, trip: TripId, now: Moment) ->
       or identical(reply, http.json_of(201, grant.view(trip, now))))
 }
 
+pub type BlockCommand = make(RealNumber, RealNumber) | lift
+
+pub fn carry_out_on_block(
+  edit state: State,
+  policy: Policy,
+  id: BlockId,
+  command: BlockCommand,
+) -> Response {
+  status: http.Success = if state.blocks.has(id) { 200 } else { 201 }
+  block = match command {
+    :make(one, other) => exchange.make_block(edit state, policy, id, one, other)
+    :lift => exchange.lift_block(edit state, id)
+  } catch refusal {
+    fail refused(refusal)
+  }
+
+  http.json_of(status, view_block(state, id, block))
+}
+
+pub fn show_block(state: State, id: BlockId) -> Response {
+  block = state.blocks.get(id) else fail refused(:no_block)
+  http.json_of(200, view_block(state, id, block))
+}
+
+fn view_block(state: State, id: BlockId, block: Block) -> BlockView {
+  BlockView { block: id, trips: state.trips_under_way(block) }
+}
+
 // It's one of a few errors that are the same for every request and every state.
 spec fn is_fixed_refusal(failure: error.Error) -> Bool {
   any refusal in Refusal.all { identical(failure, refused(refusal)) }
@@ -82,5 +111,7 @@ fn refused(refusal: Refusal) -> error.Error {
     :trip_not_ended => error.conflict("This trip hasn't ended.", code)
     :no_number_free => error.conflict("No stand-in is free for both parties.", code)
     :grant_exists => error.conflict("This trip already has a grant, for other people.", code)
+    :block_exists => error.conflict("This id already has a block, for other people.", code)
+    :no_block => error.new(404, "This id has no block.", code)
   }
 }

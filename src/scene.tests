@@ -84,6 +84,14 @@ pub fn change_driver(trip: Str, driver: Str) -> Reply {
 
 pub fn reopen(trip: Str) -> Reply { dispatcher().post("/grants/{trip}/reopen", "") }
 
+pub fn block(id: Str, rider: Str, driver: Str) -> Reply {
+  dispatcher().put("/blocks/{id}", parties(rider, driver))
+}
+
+pub fn show_block(id: Str) -> Reply { dispatcher().get("/blocks/{id}") }
+
+pub fn lift(id: Str) -> Reply { dispatcher().delete("/blocks/{id}") }
+
 // Stops the server, and checks that it won't start with this pool because of that entry.
 pub fn expect_pool_refused(pool: [Text], entry: Int) {
   if program_is_running() { send_sigterm() }

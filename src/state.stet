@@ -4,6 +4,7 @@ import server/http
 import server/jobs
 import server/saved_state { Tx }
 import server/store
+import ./block { Block }
 import ./grant { Grant, TripId }
 import ./lease { Lease }
 import ./numbers { RealNumber, StandIn }
@@ -14,16 +15,21 @@ pub type State {
   pub grants: store.Table<Text, Grant, store.InMemory, GrantIndexes> = store.Table(),
   // By caller and stand-in, so that those two together never lead to more than one person.
   leases: store.Table<(Text, Text), Lease, store.InMemory, LeaseIndexes> = store.Table(),
+  // By dispatch's id for the block.
+  pub blocks: store.Table<Text, Block> = store.Table(),
 }
 
 pub State is store.Tables
 
 pub const database = saved_state.Database<State>.new()
 
-pub data GrantIndexes { forget_at: store.Due }
+pub data GrantIndexes { forget_at: store.Due, people: store.Index<(Text, Text)> }
 
 pub GrantIndexes is store.Indexes<Text, Grant> {
-  fn add_keys(edit self, _trip: Text, grant: Grant) { @forget_at.add(grant.ending?.forget_at) }
+  fn add_keys(edit self, _trip: Text, grant: Grant) {
+    @forget_at.add(grant.ending?.forget_at)
+    @people.add(grant.rider.pair_key(grant.driver))
+  }
 }
 
 pub data LeaseIndexes { free_at: store.Due }
@@ -57,6 +63,15 @@ fn forget_lease(edit state: State, edit tx: Tx, key: (Text, Text)) {
 pub fn State.grant(self, trip: TripId, now: Moment) -> Grant? {
   found = try @grants.get(trip)
   if found.is_past_retention(now) { none } else { found }
+}
+
+// Returns, in byte order, each trip that has a row for these two, whichever of them rides.
+pub fn State.trips_between(self, one: RealNumber, other: RealNumber) -> List<Text> {
+  @grants.all_with_key(it => it.people, one.pair_key(other)).keys()
+}
+
+pub fn State.trips_under_way(self, block: Block) -> List<Text> {
+  @trips_between(block.one, block.other).filter(trip => @grants.get(trip)?.ending is none)
 }
 
 pub fn State.lease(self, caller: RealNumber, stand_in: StandIn) -> Lease? {
@@ -241,7 +256,7 @@ spec fn State.grant_using(self, caller: RealNumber, stand_in: StandIn, held: Lea
 
 pub State is saved_state.Stored {
   fn rules(before: State, after: State, edit tx: Tx) {
-    State { grants, leases } = after
+    State { grants, leases, blocks: _ } = after
 
     is_retained = grants.all_changes(before.grants, (_, old_grant, new_grant) => {
       was = old_grant else return true

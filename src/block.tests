@@ -1,0 +1,103 @@
+// Dispatch blocks two people from reaching each other.
+import server/scenarios { Reply, checkpoint, kill, start }
+import ./main
+import ./scene {
+  ann, bea, block, blue, change_driver, dan, dispatcher, eli, end, granted, lift, parties,
+  phone_system, red, refusal, reopen, show_block, usual_settings,
+}
+
+with scenarios
+
+// The pool has one number, unless the settings give another.
+fn with_server(settings: [Text], steps: fn()) {
+  scenarios.run(main.main, settings: usual_settings + ["POOL={red}"] + settings, steps)
+}
+
+fn whole(reply: Reply) -> Text { "{reply.status()} {reply.body}" }
+
+test "a block is kept until it's lifted, even after a crash, and then its id is free" {
+  with_server([], () => {
+    expect whole(block("b1", ann, dan)) == `201 {"block":"b1","trips":[]}`
+    kill()
+    start([])
+    for reply in [show_block("b1"), block("b1", ann, dan), block("b1", dan, ann)] {
+      expect whole(reply) == `200 {"block":"b1","trips":[]}`
+    }
+
+    for (rider, driver) in [(ann, eli), (bea, dan), (ann, ann), (ann, red)] {
+      expect refusal(block("b1", rider, driver)) == "409 block_exists"
+    }
+
+    expect whole(lift("b1")) == `200 {"block":"b1","trips":[]}`
+    kill()
+    start([])
+    expect refusal(show_block("b1")) == "404 no_block" and refusal(lift("b1")) == "404 no_block"
+    expect block("b1", bea, eli).status() == 201
+  })
+}
+
+test "a block lists the two's trips that haven't ended, in byte order" {
+  pool = ["+14155550903", "+14155550904", "+14155550905", "+14155550906", "+14155550907"]
+  with_server(["POOL={red},{blue},{pool.join(",")},+14155550908,+14155550909"], () => {
+    for trip in ["t9", "t10", "reopened", "replaced"] { _ = granted(trip, ann, dan) }
+    for trip in ["%C3%A9", "Z", "t1"] { _ = granted(trip, dan, ann) }
+    _ = granted("other", ann, eli)
+    _ = end("reopened")
+    _ = reopen("reopened")
+    _ = change_driver("replaced", eli)
+
+    expect block("b1", ann, dan).json_at("trips") == `["Z","t1","t10","t9","é"]`
+    _ = end("t10")
+    expect show_block("b1").json_at("trips") == `["Z","t1","t9","é"]`
+    _ = change_driver("t9", bea)
+    expect lift("b1").json_at("trips") == `["Z","t1","é"]`
+  })
+}
+
+test "a block needs two different, well-formed numbers, and only dispatch may use one" {
+  with_server([], () => {
+    since = checkpoint()
+    body = parties(bea, eli)
+    replies = [
+      (block("t1", bea, eli), `201 {"block":"t1","trips":[]}`),
+      (block("t1", bea, dan), "409 block_exists"),
+      (block("b2", bea, bea), "422 same_person"),
+      (block("b2", red, red), "422 same_person"),
+      (block("b2", bea, red), "422 party_is_stand_in"),
+      (block("b2", red, bea), "422 party_is_stand_in"),
+      (dispatcher().put("/blocks/b2", "\{\"rider\":\"{bea}\"}"), "400 bad_request"),
+      (block("b2", "{bea}x", dan), "400 bad_request"),
+      (show_block("b2"), "404 no_block"),
+      (phone_system().put("/blocks/t1", body), "403 forbidden"),
+      (phone_system().get("/blocks/t1"), "403 forbidden"),
+      (phone_system().delete("/blocks/t1"), "403 forbidden"),
+      (show_block("t1"), `200 {"block":"t1","trips":[]}`),
+      (lift("t1"), `200 {"block":"t1","trips":[]}`),
+    ]
+
+    for (reply, expected) in replies {
+      expect (if reply.status() < 300 { whole(reply) } else { refusal(reply) }) == expected
+      for number in [bea, dan, eli] { expect not reply.contains(number[1..]) }
+    }
+
+    for number in [bea, dan, eli] { expect since.places_reached(number[1..]).is_empty() }
+  })
+}
+
+test "a late retry with the same key neither brings a block back nor lifts a later one" {
+  with_server([], () => {
+    making = dispatcher().with_header("idempotency-key", "make")
+    lifting = dispatcher().with_header("idempotency-key", "lift")
+    made = making.put("/blocks/b1", parties(ann, dan))
+    lifted = lifting.delete("/blocks/b1")
+    expect made.status() == 201 and lifted.status() == 200
+
+    expect whole(making.put("/blocks/b1", parties(ann, dan))) == whole(made)
+    expect whole(lifting.delete("/blocks/b1")) == whole(lifted)
+    expect refusal(show_block("b1")) == "404 no_block"
+
+    expect block("b1", bea, eli).status() == 201
+    expect whole(lifting.delete("/blocks/b1")) == whole(lifted)
+    expect show_block("b1").status() == 200
+  })
+}
