@@ -2,8 +2,8 @@
 import server/scenarios { Reply, checkpoint, kill, start }
 import ./main
 import ./scene {
-  ann, bea, block, blue, change_driver, dan, dispatcher, eli, end, granted, lift, parties,
-  phone_system, red, refusal, reopen, show_block, usual_settings,
+  ann, are_connected, are_cut_off, ask, reached, bea, block, blue, change_driver, dan, dispatcher,
+  eli, end, granted, lift, parties, phone_system, red, refusal, reopen, show_block, usual_settings,
 }
 
 with scenarios
@@ -99,5 +99,56 @@ test "a late retry with the same key neither brings a block back nor lifts a lat
     expect block("b1", bea, eli).status() == 201
     expect whole(lifting.delete("/blocks/b1")) == whole(lifted)
     expect show_block("b1").status() == 200
+  })
+}
+
+test "two people who are blocked get no new grant, and a block's id isn't a trip's" {
+  with_server([], () => {
+    expect whole(block("t1", bea, eli)) == `201 {"block":"t1","trips":[]}`
+    expect refusal(ask("t1", bea, eli)) == "409 blocked"
+    expect refusal(ask("t1", eli, bea)) == "409 blocked"
+    expect granted("t1", bea, dan) == red
+
+    // Bea's only number is now in use.
+    expect refusal(ask("t2", bea, eli)) == "409 blocked"
+    expect refusal(ask("t1", bea, eli)) == "409 grant_exists"
+    expect lift("t1").status() == 200 and are_connected(bea, dan, red)
+    expect refusal(ask("t2", bea, eli)) == "409 no_number_free"
+  })
+}
+
+test "a rider's driver can be changed to anyone but someone who's blocked" {
+  with_server([], () => {
+    _ = granted("t1", ann, dan)
+    start(["POOL={red},{blue}"])
+    _ = block("b1", ann, dan)
+    expect refusal(change_driver("t1", dan)) == "409 blocked"
+    changed = change_driver("t1", eli)
+    expect changed.text_at("status") == "active" and changed.text_at("stand_in") == blue
+    expect show_block("b1").json_at("trips") == "[]"
+    expect refusal(change_driver("t1", dan)) == "409 blocked"
+    expect reached(ann, blue) == eli
+
+    expect granted("t2", bea, dan) == blue
+    expect block("b2", bea, eli).status() == 201 and lift("b2").status() == 200
+    expect are_connected(ann, eli, blue) and are_connected(bea, dan, blue)
+  })
+}
+
+test "a grant isn't reopened until its people's last block is lifted" {
+  with_server(["LINGER=0s"], () => {
+    _ = granted("t1", ann, dan)
+    closed = end("t1")
+    _ = block("b1", ann, dan)
+    _ = block("b2", dan, ann)
+    expect refusal(change_driver("t1", dan)) == "409 trip_ended"
+    for id in ["b1", "b2"] {
+      expect refusal(reopen("t1")) == "409 blocked"
+      expect whole(ask("t1", ann, dan)) == whole(closed)
+      _ = lift(id)
+    }
+
+    expect are_cut_off(ann, dan, red)
+    expect reopen("t1").status() == 200 and are_connected(ann, dan, red)
   })
 }

@@ -14,6 +14,7 @@ pub type Refusal =
   | no_number_free
   | trip_ended
   | trip_not_ended
+  | blocked
   | block_exists
   | no_block
 
@@ -79,6 +80,7 @@ pub fn open_grant(
 
   var grant = grant_between(rider, driver)
   if policy.lends(rider) or policy.lends(driver) { fail Refusal.party_is_stand_in }
+  if state.are_blocked(rider, driver) { fail Refusal.blocked }
   grant.stand_in = pick(state, policy.pool, trip, grant, now) else fail Refusal.no_number_free
   save(edit state, policy, trip, grant)
   grant
@@ -135,11 +137,13 @@ pub fn change_driver(
 
   current = state.grant(trip, now) else fail Refusal.no_grant
   if current.ending is not none { fail Refusal.trip_ended }
-  if current.driver == driver and current.stand_in is not none { return current }
 
   // Only a newcomer is checked, since the server doesn't start with the others in its pool.
   var grant = grant_between(current.rider, driver)
   if driver != current.driver and policy.lends(driver) { fail Refusal.party_is_stand_in }
+  if state.are_blocked(current.rider, driver) { fail Refusal.blocked }
+  if current.driver == driver and current.stand_in is not none { return current }
+
   grant.stand_in = pick(state, policy.pool, trip, grant, now)
   lease_to_both(edit state, trip, current, free_at: now + policy.cooling)
   save(edit state, policy, trip, grant)
@@ -205,6 +209,7 @@ pub fn reopen(edit state: State, policy: Policy, trip: TripId, now: Moment) -> G
 
   var grant = state.grant(trip, now) else fail Refusal.no_grant
   ending = grant.ending else fail Refusal.trip_not_ended
+  if state.are_blocked(grant.rider, grant.driver) { fail Refusal.blocked }
   stand_in = pick(state, policy.pool, trip, grant, now) else fail Refusal.no_number_free
 
   // A closed grant's number has been cooling since it closed.

@@ -111,6 +111,7 @@ fn refused(refusal: Refusal) -> error.Error {
     :trip_not_ended => error.conflict("This trip hasn't ended.", code)
     :no_number_free => error.conflict("No stand-in is free for both parties.", code)
     :grant_exists => error.conflict("This trip already has a grant, for other people.", code)
+    :blocked => error.conflict("These two people are blocked.", code)
     :block_exists => error.conflict("This id already has a block, for other people.", code)
     :no_block => error.new(404, "This id has no block.", code)
   }

@@ -16,7 +16,7 @@ pub type State {
   // By caller and stand-in, so that those two together never lead to more than one person.
   leases: store.Table<(Text, Text), Lease, store.InMemory, LeaseIndexes> = store.Table(),
   // By dispatch's id for the block.
-  pub blocks: store.Table<Text, Block> = store.Table(),
+  pub blocks: store.Table<Text, Block, store.InMemory, BlockIndexes> = store.Table(),
 }
 
 pub State is store.Tables
@@ -36,6 +36,12 @@ pub data LeaseIndexes { free_at: store.Due }
 
 pub LeaseIndexes is store.Indexes<(Text, Text), Lease> {
   fn add_keys(edit self, _key: (Text, Text), held: Lease) { @free_at.add(held.free_at) }
+}
+
+pub data BlockIndexes { people: store.Index<(Text, Text)> }
+
+pub BlockIndexes is store.Indexes<Text, Block> {
+  fn add_keys(edit self, _id: Text, block: Block) { @people.add(block.one.pair_key(block.other)) }
 }
 
 // Removes the rows that are no longer needed, since they hold real numbers. Calls, cooling and
@@ -72,6 +78,10 @@ pub fn State.trips_between(self, one: RealNumber, other: RealNumber) -> List<Tex
 
 pub fn State.trips_under_way(self, block: Block) -> List<Text> {
   @trips_between(block.one, block.other).filter(trip => @grants.get(trip)?.ending is none)
+}
+
+pub fn State.are_blocked(self, one: RealNumber, other: RealNumber) -> Bool {
+  @blocks.count_by(it => it.people, one.pair_key(other)) > 0
 }
 
 pub fn State.lease(self, caller: RealNumber, stand_in: StandIn) -> Lease? {
