@@ -1,9 +1,13 @@
 // Dispatch blocks two people from reaching each other.
-import server/scenarios { Reply, checkpoint, kill, start }
+import json
+import tasks
+import time
+import server/scenarios { Reply, checkpoint, kill, move_clock, power_loss, start, wait }
 import ./main
 import ./scene {
-  ann, are_connected, are_cut_off, ask, reached, bea, block, blue, change_driver, dan, dispatcher,
-  eli, end, granted, lift, parties, phone_system, red, refusal, reopen, show_block, usual_settings,
+  show, ann, are_connected, are_cut_off, ask, reached, bea, block, blue, change_driver, dan,
+  dispatcher, eli, end, granted, lift, parties, phone_system, red, refusal, reopen, show_block,
+  usual_settings,
 }
 
 with scenarios
@@ -150,5 +154,165 @@ test "a grant isn't reopened until its people's last block is lifted" {
 
     expect are_cut_off(ann, dan, red)
     expect reopen("t1").status() == 200 and are_connected(ann, dan, red)
+  })
+}
+
+test "a block closes an ended trip's grant, and takes the number of one that's under way" {
+  with_server(["POOL={red},{blue}"], () => {
+    _ = granted("t1", ann, dan)
+    _ = end("t1")
+    _ = reopen("t1")
+    _ = granted("t2", dan, ann)
+    wait(1s)
+    sent_at = checkpoint().at
+    expect whole(block("b1", ann, dan)) == `201 {"block":"b1","trips":["t2"]}`
+    answered_at = checkpoint().at
+
+    for _ in 0..2 {
+      expect show("t1").text_at("status") == "closed"
+      expect time.parse(show("t1").text_at("closes_at")) is some(closed_at)
+        and sent_at <= closed_at.ms() <= answered_at
+      for reply in [show("t2"), ask("t2", dan, ann)] {
+        expect whole(reply)
+          == `200 {"trip":"t2","status":"needs_number","stand_in":null,"closes_at":null}`
+      }
+
+      expect are_cut_off(ann, dan, red) and are_cut_off(ann, dan, blue)
+      expect refusal(reopen("t1")) == "409 blocked"
+      expect refusal(ask("t3", ann, dan)) == "409 blocked"
+      expect refusal(reopen("t2")) == "409 trip_not_ended"
+      kill()
+      start([])
+    }
+  })
+}
+
+test "a number that a block stops cools from the first block" {
+  with_server(["COOLING=3s"], () => {
+    _ = granted("t1", ann, dan)
+    if each(true, false) {
+      _ = end("t1")
+      _ = reopen("t1")
+    }
+
+    _ = block("b1", ann, dan)
+    cut_off = show("t1")
+    wait(2s)
+    expect refusal(ask("t2", ann, eli)) == "409 no_number_free"
+    expect refusal(ask("t3", bea, dan)) == "409 no_number_free"
+    expect block("b1", ann, dan).status() == 200 and block("b2", ann, dan).status() == 201
+    expect show("t1").body == cut_off.body
+
+    wait(2s)
+    expect granted("t2", ann, eli) == red and reached(dan, red) is none
+    expect granted("t3", bea, dan) == red
+  })
+}
+
+test "two people are blocked until their last block is lifted, which connects nobody by itself" {
+  with_server([], () => {
+    _ = granted("t1", ann, dan)
+    expect block("b1", ann, dan).status() == 201 and block("b2", dan, ann).status() == 201
+    expect block("b1", dan, ann).status() == 200
+    expect refusal(block("b1", ann, eli)) == "409 block_exists"
+    expect whole(lift("b1")) == `200 {"block":"b1","trips":["t1"]}`
+    expect refusal(change_driver("t1", dan)) == "409 blocked"
+
+    expect lift("b2").status() == 200
+    expect show("t1").text_at("status") == "needs_number" and are_cut_off(ann, dan, red)
+    changed = change_driver("t1", dan)
+    expect changed.text_at("status") == "active" and changed.text_at("stand_in") == red
+    expect are_connected(ann, dan, red)
+    expect refusal(show_block("b1")) == "404 no_block" and refusal(lift("b1")) == "404 no_block"
+  })
+}
+
+test "a trip that's ended under a block lingers with no number, until another block closes it" {
+  with_server([], () => {
+    _ = granted("t1", ann, dan)
+    _ = block("b1", ann, dan)
+    ended = end("t1")
+    expect ended.text_at("status") == "needs_number" and ended.is_time_near("closes_at", 10m)
+    expect whole(block("b1", ann, dan)) == `200 {"block":"b1","trips":[]}`
+    expect show("t1").body == ended.body
+
+    _ = block("b2", ann, dan)
+    expect show("t1").text_at("status") == "closed"
+  })
+}
+
+test "setting the clock back doesn't connect two people who are blocked" {
+  with_server([], () => {
+    _ = granted("t1", ann, dan)
+    _ = end("t1")
+    move_clock(each(1m, 1h))  // The block closes the grant, or finds it closed.
+    _ = block("b1", ann, dan)
+    move_clock(-2h)
+    expect are_cut_off(ann, dan, red)
+  })
+}
+
+test "a block that's made with the clock set back leaves a later trip's number alone" {
+  with_server([], () => {
+    _ = granted("t1", ann, dan)
+    _ = end("t1")
+    move_clock(25h)
+    _ = granted("t2", ann, eli)
+    move_clock(-25h)
+    expect block("b1", ann, dan).status() == 201
+    expect show("t1").text_at("status") == "closed"
+    expect are_connected(ann, eli, red) and reached(dan, red) is none
+  })
+}
+
+test "whatever fails, a block is made whole or not at all" {
+  with_server(["POOL={red},{blue}"], () => {
+    _ = granted("t1", ann, dan)
+    _ = end("t1")
+    _ = granted("t2", dan, ann)
+    reply = simulate(() => block("b1", ann, dan))
+    power_loss()
+    start([])
+
+    if show_block("b1").status() == 200 {
+      expect are_cut_off(ann, dan, red) and are_cut_off(ann, dan, blue)
+      expect show("t2").text_at("status") == "needs_number"
+    } else {
+      expect reply.end is not :status(201)
+      expect are_connected(ann, dan, red) and are_connected(ann, dan, blue)
+    }
+  })
+}
+
+test "when a block races a new trip, a reopening and a change of driver, none connects the two" {
+  pool = [red, blue, "+14155550903", "+14155550904"]
+  with_server(["POOL={pool.join(",")}", "LINGER=0s"], () => {
+    _ = granted("t1", ann, dan)
+    _ = end("t1")
+    _ = granted("t2", ann, eli)
+    (made, reopened, changed, asked) = simulate(
+      only: [],
+      () => tasks.all(
+        () => block("b1", ann, dan),
+        () => reopen("t1"),
+        () => change_driver("t2", dan),
+        () => ask("t3", dan, ann),
+      ),
+    )
+
+    expect [reopened, changed, asked].all(
+      reply => reply.status() < 300 or refusal(reply) == "409 blocked"
+    )
+
+    // Each trip that came first is listed, and is left with no number.
+    var trips = List<Text>()
+    if changed.status() == 200 { trips.push("t2") }
+    if asked.status() == 201 { trips.push("t3") }
+    expect made.status() == 201 and made.json_at("trips") == json.encode(trips)
+    for trip in trips { expect show(trip).text_at("status") == "needs_number" }
+    expect show("t1").text_at("status") == "closed"
+    for stand_in in pool {
+      expect reached(ann, stand_in) != dan and reached(dan, stand_in) is none
+    }
   })
 }

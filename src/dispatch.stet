@@ -106,7 +106,7 @@ fn save_block(by: Dispatch, request: Request, id: BlockId, command: BlockCommand
     any Database<State>.write failed Error(refusal) { identical(failure, refusal) }
   }
 
-  database.write(request, by.caller, (state, _) => {
+  database.write(request, by.caller, (state, tx) => {
     claim if succeeds {
       last replies.carry_out_on_block returned reply and identical(result, reply)
     }
@@ -115,6 +115,6 @@ fn save_block(by: Dispatch, request: Request, id: BlockId, command: BlockCommand
       any replies.carry_out_on_block failed Error(refusal) { identical(failure, refusal) }
     }
 
-    replies.carry_out_on_block(edit state, settings.Given<Policy>.get(), id, command)
+    replies.carry_out_on_block(edit state, settings.Given<Policy>.get(), id, command, tx.now)
   })
 }

@@ -35,7 +35,9 @@ pub fn callee(state: State, caller: RealNumber, stand_in: StandIn, now: Moment) 
   if not grant.is_open(now) or grant.stand_in != stand_in { return none }
   if grant.other_party(caller) != held.callee { return none }
 
-  // If the clock is set back, a grant can look open after the callee's lease has gone to another.
+  // If the clock is set back, a grant can look open after a block has closed it, or after the
+  // callee's lease has gone to another.
+  if state.are_blocked(caller, held.callee) { return none }
   way_back = try state.lease(held.callee, stand_in)
   if way_back.is_for(held.trip, caller) { held.callee } else { none }
 }
@@ -213,10 +215,8 @@ pub fn reopen(edit state: State, policy: Policy, trip: TripId, now: Moment) -> G
   stand_in = pick(state, policy.pool, trip, grant, now) else fail Refusal.no_number_free
 
   // A closed grant's number has been cooling since it closed.
-  if grant.is_open(now) and grant.stand_in is some(last) and last != stand_in {
-    cooled = now + policy.cooling
-    end_lease(edit state, grant.rider, last, Lease { trip, callee: grant.driver, free_at: cooled })
-    end_lease(edit state, grant.driver, last, Lease { trip, callee: grant.rider, free_at: cooled })
+  if grant.is_open(now) and grant.stand_in != stand_in {
+    end_leases(edit state, trip, grant, free_at: now + policy.cooling)
   }
 
   grant.stand_in = stand_in
@@ -226,13 +226,15 @@ pub fn reopen(edit state: State, policy: Policy, trip: TripId, now: Moment) -> G
   grant
 }
 
-// Asking again for the same two changes nothing, so that dispatch can retry.
+// Cuts off every open grant between the two. Asking again for the same two changes nothing, so that
+// dispatch can retry.
 pub fn make_block(
   edit state: State,
   policy: Policy,
   id: BlockId,
   one: RealNumber,
   other: RealNumber,
+  now: Moment,
 ) -> Block {
   if state.blocks.get(id) is some(existing) {
     if not existing.is_between(one, other) { fail Refusal.block_exists }
@@ -243,7 +245,24 @@ pub fn make_block(
   if policy.lends(one) or policy.lends(other) { fail Refusal.party_is_stand_in }
   block = Block { one, other }
   state.blocks.insert(id, block)
+  for trip in state.trips_between(one, other) { cut_off(edit state, policy, trip, now) }
   block
+}
+
+// An ended trip's grant closes, and keeps its number for a reopening to prefer. One that's under
+// way stays open without a number.
+fn cut_off(edit state: State, policy: Policy, trip: TripId, now: Moment) {
+  var grant = state.grants.get(trip) else panic("a trip in the index has a row")
+  if not grant.is_open(now) or (grant.ending is none and grant.stand_in is none) { return }
+
+  end_leases(edit state, trip, grant, free_at: now + policy.cooling)
+  if grant.ending is some(ending) {
+    grant.ending = ending_at(policy, now, ending.is_reopened)
+  } else {
+    grant.stand_in = none
+  }
+
+  state.grants.put(trip, grant)
 }
 
 // Returns the block that was lifted.
@@ -251,6 +270,12 @@ pub fn lift_block(edit state: State, id: BlockId) -> Block {
   block = state.blocks.get(id) else fail Refusal.no_block
   state.blocks.remove(id)
   block
+}
+
+fn end_leases(edit state: State, trip: TripId, grant: Grant, free_at: Moment) {
+  stand_in = grant.stand_in else return
+  end_lease(edit state, grant.rider, stand_in, Lease { trip, callee: grant.driver, free_at })
+  end_lease(edit state, grant.driver, stand_in, Lease { trip, callee: grant.rider, free_at })
 }
 
 // If the clock is set back, a grant can look open after a party's lease has gone to another.

@@ -75,10 +75,11 @@ pub fn carry_out_on_block(
   policy: Policy,
   id: BlockId,
   command: BlockCommand,
+  now: Moment,
 ) -> Response {
   status: http.Success = if state.blocks.has(id) { 200 } else { 201 }
   block = match command {
-    :make(one, other) => exchange.make_block(edit state, policy, id, one, other)
+    :make(one, other) => exchange.make_block(edit state, policy, id, one, other, now)
     :lift => exchange.lift_block(edit state, id)
   } catch refusal {
     fail refused(refusal)
