@@ -5,9 +5,9 @@ import time
 import server/scenarios { Reply, checkpoint, kill, move_clock, power_loss, start, wait }
 import ./main
 import ./scene {
-  show, ann, are_connected, are_cut_off, ask, reached, bea, block, blue, change_driver, dan,
-  dispatcher, eli, end, granted, lift, parties, phone_system, red, refusal, reopen, show_block,
-  usual_settings,
+  show, ann, are_connected, are_cut_off, ask, expect_pool_refused, reached, bea, block, blue,
+  change_driver, dan, dispatcher, eli, end, granted, lift, parties, phone_system, red, refusal,
+  reopen, show_block, usual_settings,
 }
 
 with scenarios
@@ -314,5 +314,35 @@ test "when a block races a new trip, a reopening and a change of driver, none co
     for stand_in in pool {
       expect reached(ann, stand_in) != dan and reached(dan, stand_in) is none
     }
+  })
+}
+
+test "a block outlasts its grants, and keeps both numbers out of the pool until it's lifted" {
+  with_server(["COOLING=1s", "RETENTION=3s"], () => {
+    _ = granted("t1", ann, dan)
+    _ = end("t1")
+    _ = block("b1", ann, dan)
+    wait(2s)
+    expect show("t1").text_at("status") == "closed"
+    wait(2s)
+    expect refusal(show("t1")) == "404 no_grant"
+    expect refusal(ask("t1", ann, dan)) == "409 blocked"
+
+    expect_pool_refused([red, dan], entry: 2)
+    expect_pool_refused([ann, red, dan], entry: 1)
+    start(["POOL={red}"])
+    expect lift("b1").status() == 200
+    start(["POOL={red},{dan}"])
+    expect refusal(block("b1", ann, dan)) == "422 party_is_stand_in"
+  })
+}
+
+test "someone whose number has left the pool can be blocked while a grant still shows it" {
+  with_server([], () => {
+    _ = granted("t1", ann, dan)
+    start(["POOL={blue}"])
+    expect block("b1", ann, red).status() == 201
+    expect are_connected(ann, dan, red)
+    expect_pool_refused([blue, red], entry: 2)
   })
 }

@@ -50,7 +50,7 @@ fn add_routes(edit router: http.Router<Text>) {
 // Dispatch makes every write, so the usual daily quota for one caller would stop a busy city.
 const store_options = saved_state.Options { max_idempotency_keys_per_caller: system.no_limit }
 
-// Once the server is running, nobody whose number is in the pool can join a trip.
+// Once the server is running, nobody whose number is in the pool can join a trip or a block.
 fn check_pool(saved: State, pool: [StandIn], now: Moment) {
   claim succeeds == saved.knows_none_of(pool, now)
 

@@ -101,8 +101,13 @@ pub fn State.find_known(self, pool: [StandIn], now: Moment) -> Int? {
   }
 
   // Only the pool's numbers are gathered, since the grants may already fill the memory.
-  parties = @parties_among(Set.of(pool.map(number => RealNumber.of_stand_in(number))), now)
-  pool.find_where(number => parties.has(RealNumber.of_stand_in(number)) or @has_lease(number, now))
+  people = Set.of(pool.map(number => RealNumber.of_stand_in(number)))
+  parties = @parties_among(people, now)
+  blocked = @blocked_among(people)
+  pool.find_where(number => {
+    person = RealNumber.of_stand_in(number)
+    parties.has(person) or blocked.has(person) or @has_lease(number, now)
+  })
 }
 
 fn State.parties_among(self, people: Set<RealNumber>, now: Moment) -> Set<RealNumber> {
@@ -126,6 +131,28 @@ fn State.parties_among(self, people: Set<RealNumber>, now: Moment) -> Set<RealNu
   }
 
   parties
+}
+
+fn State.blocked_among(self, people: Set<RealNumber>) -> Set<RealNumber> {
+  claim every person: RealNumber {
+    result.has(person) == (people.has(person) and @is_in_a_block(person))
+  }
+
+  var blocked = Set<RealNumber>()
+  for row in @blocks.all() {
+    invariant every person in blocked { people.has(person) and @is_in_a_block(person) }
+    invariant every id: Text, person: RealNumber {
+      if people.has(person) and @block_has(id, person) {
+        blocked.has(person) or _rest.rows_left().has(id)
+      }
+    }
+
+    block = row.value()
+    if people.has(block.one) { blocked.add(block.one) }
+    if people.has(block.other) { blocked.add(block.other) }
+  }
+
+  blocked
 }
 
 fn State.has_lease(self, caller: StandIn, now: Moment) -> Bool {
@@ -157,6 +184,14 @@ spec fn State.is_party(self, person: RealNumber, now: Moment) -> Bool {
   any trip: Text { @has_party(trip, person, now) }
 }
 
+spec fn State.block_has(self, id: Text, person: RealNumber) -> Bool {
+  @blocks.row(id) is some(block) and (block.one == person or block.other == person)
+}
+
+spec fn State.is_in_a_block(self, person: RealNumber) -> Bool {
+  any id: Text { @block_has(id, person) }
+}
+
 // The stand-in is in use or cooling for this caller.
 spec fn State.holds(self, caller: Text, stand_in: Text, now: Moment) -> Bool {
   @leases.row((caller, stand_in)) is some(held) and not (held.free_at is some(time) and time <= now)
@@ -167,7 +202,8 @@ spec fn State.holds_a_number(self, caller: Text, now: Moment) -> Bool {
 }
 
 spec fn State.knows(self, number: StandIn, now: Moment) -> Bool {
-  @is_party(RealNumber.of_stand_in(number), now) or @holds_a_number(number, now)
+  person = RealNumber.of_stand_in(number)
+  @is_party(person, now) or @is_in_a_block(person) or @holds_a_number(number, now)
 }
 
 pub spec fn State.knows_none_of(self, pool: [StandIn], now: Moment) -> Bool {
