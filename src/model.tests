@@ -31,6 +31,7 @@ table Periods | linger: Int | cooling: Int | reopen_for: Int | retention: Int {
 }
 
 type Trip = first | second | third
+type Complaint = first | other  // One has the same id as a trip.
 type Hours = Int where 1 <= it <= 3
 type HoursStopped = Int where 0 <= it <= 8
 
@@ -39,6 +40,8 @@ type Action =
   | change(Trip, Person)
   | end(Trip)
   | reopen(Trip)
+  | block(Complaint, Person, Person)
+  | lift(Complaint)
   | pass(Hours)
   | outrun_cleanup(Hours)
   | crash
@@ -63,6 +66,8 @@ fn Conversation.other(self, person: Person) -> Person? {
   if person == @rider { @driver } else if person == @driver { @rider } else { none }
 }
 
+fn Conversation.people(self) -> Set<Person> { Set.of([@rider, @driver]) }
+
 fn has_come(hour: Int?, now: Int) -> Bool { hour is some(due) and due <= now }
 
 fn Conversation.is_closed(self, now: Int) -> Bool { has_come(@ending?.closes_at, now) }
@@ -84,6 +89,7 @@ type Model {
   now: Int = 0,
   current: Map<Trip, Conversation> = Map(),
   past: List<Conversation> = [],
+  blocks: Map<Complaint, Set<Person>> = Map(),
 }
 
 fn Model.settings(self) -> List<Text> {
@@ -98,7 +104,12 @@ fn Model.settings(self) -> List<Text> {
 
 fn Model.is_in_pool(self, person: Person) -> Bool { @pool.numbers.has(person.number) }
 
+fn Model.are_blocked(self, one: Person, other: Person) -> Bool {
+  @blocks.values().has(Set.of([one, other]))
+}
+
 fn Model.knows(self, number: Str) -> Bool {
+  if @blocks.any((_, people) => people.any(person => person.number == number)) { return true }
   cooling =
     @past.filter(earlier => earlier.stand_in is not none and not has_come(earlier.cools_at, @now))
   (cooling + @current.values()).any(
@@ -184,6 +195,7 @@ fn Model.ask(edit self, trip: Trip, rider: Person, driver: Person) {
     return expect_refusal(reply, "422 party_is_stand_in")
   }
 
+  if @are_blocked(rider, driver) { return expect_refusal(reply, "409 blocked") }
   wanted = Conversation { trip, rider, driver }
   free = @free_numbers(wanted)
   if free.is_empty() { return expect_refusal(reply, "409 no_number_free") }
@@ -200,6 +212,7 @@ fn Model.change(edit self, trip: Trip, driver: Person) {
     return expect_refusal(reply, "422 party_is_stand_in")
   }
 
+  if @are_blocked(known.rider, driver) { return expect_refusal(reply, "409 blocked") }
   if known.driver != driver or known.stand_in is none {
     var wanted = Conversation { trip, rider: known.rider, driver }
     free = @free_numbers(wanted)
@@ -228,6 +241,7 @@ fn Model.reopen(edit self, trip: Trip) {
   reply = scene.reopen(trip.name)
   known = @current.get(trip) else return expect_refusal(reply, "404 no_grant")
   ended = known.ending else return expect_refusal(reply, "409 trip_not_ended")
+  if @are_blocked(known.rider, known.driver) { return expect_refusal(reply, "409 blocked") }
   free = @free_numbers(known)
   if free.is_empty() { return expect_refusal(reply, "409 no_number_free") }
   stand_in = chosen(reply, free)
@@ -243,6 +257,48 @@ fn Model.reopen(edit self, trip: Trip) {
   @past.push(Conversation { ..known, cools_at })
   @begin(@ended(Conversation { ..known, stand_in }, ending))
   @expect_grant(reply, 200, trip)
+}
+
+fn Model.expect_block(self, reply: Reply, status: Int, id: Complaint) {
+  people = @blocks.get(id) else return expect_refusal(reply, "404 no_block")
+  under_way = @current.values().filter(known => known.people() == people and known.ending is none)
+  trips = under_way.map(known => "\"{known.trip.name}\"").sorted()
+  expect reply.status() == status
+  expect reply.body == "\{\"block\":\"{id.name}\",\"trips\":[{trips.join(",")}]}"
+}
+
+fn Model.block(edit self, id: Complaint, rider: Person, driver: Person) {
+  sent_at = checkpoint().at
+  reply = scene.block(id.name, rider.number, driver.number)
+  people = Set.of([rider, driver])
+  if @blocks.get(id) is some(known) {
+    if known == people { return @expect_block(reply, 200, id) }
+    return expect_refusal(reply, "409 block_exists")
+  }
+
+  if rider == driver { return expect_refusal(reply, "422 same_person") }
+  if @is_in_pool(rider) or @is_in_pool(driver) {
+    return expect_refusal(reply, "422 party_is_stand_in")
+  }
+
+  @blocks[id] = people
+  for known in @current.values() {
+    if known.people() != people or known.is_closed(@now) { continue }
+    if known.ending is some(ending) {
+      shown = closing_time(scene.show(known.trip.name), sent_at, 0)
+      @current[known.trip] = @ended(known, Ending { ..ending, closes_at: @now, shown })
+    } else {
+      @past.push(Conversation { ..known, cools_at: @now + @periods.cooling })
+      @current[known.trip] = Conversation { ..known, stand_in: none }
+    }
+  }
+
+  @expect_block(reply, 201, id)
+}
+
+fn Model.lift(edit self, id: Complaint) {
+  @expect_block(scene.lift(id.name), 200, id)
+  _ = @blocks.swap_remove(id)
 }
 
 fn Model.pass(edit self, hours: Int) {
@@ -275,7 +331,7 @@ fn Model.check_every_call(self) {
     for stand_in in [red, blue, bea, dan, eli] {
       callees =
         live.filter(known => known.stand_in == stand_in).filter_map(known => known.other(caller))
-      expect callees.size <= 1
+      expect callees.size <= 1 and not callees.any(callee => @are_blocked(caller, callee))
       expect scene.reached(caller.number, stand_in)
         == callees.first().map(callee => "{callee.number}")
     }
@@ -284,6 +340,10 @@ fn Model.check_every_call(self) {
 
 fn Model.check_every_grant(self) {
   for trip in Trip.all { @expect_grant(scene.show(trip.name), 200, trip) }
+}
+
+fn Model.check_every_block(self) {
+  for id in Complaint.all { @expect_block(scene.show_block(id.name), 200, id) }
 }
 
 fn agrees_with_model(actions: [Action]) {
@@ -300,6 +360,8 @@ fn agrees_with_model(actions: [Action]) {
         :change(trip, driver) => model.change(trip, driver)
         :end(trip) => model.end(trip)
         :reopen(trip) => model.reopen(trip)
+        :block(id, rider, driver) => model.block(id, rider, driver)
+        :lift(id) => model.lift(id)
         :pass(hours) => {
           model.pass(hours)
           wait(3s)  // for the cleanup to notice
@@ -314,6 +376,7 @@ fn agrees_with_model(actions: [Action]) {
 
       model.check_every_call()
       model.check_every_grant()
+      model.check_every_block()
     }
   })
 }
@@ -380,4 +443,21 @@ test "the server agrees with the model on each request as a grant's retention en
 
   // The first trip's grant is kept for six hours.
   agrees_with_model([:pass(3), :outrun_cleanup(each(2, 3)), request, :pass(1), request])
+}
+
+// Generated actions seldom come back to a number just as a block frees it, so this asks every hour.
+test "the server agrees with the model on what follows a block" {
+  set_time_limit(120s)
+
+  // The first trip is lingering, reopened or closed, and the second is under way.
+  var actions: List<Action> = [
+    each(:crash, :reopen(:first), :pass(1)),
+    :restart(:both, each(Periods.all), 0),
+    :block(:first, :c, :a),
+    :block(:other, :b, :c),
+  ]
+
+  for _ in 0..7 { actions.extend([:ask(:third, :d, :c), :pass(1)]) }
+  again: List<Action> = [:reopen(:first), :change(:second, :c)]
+  agrees_with_model(actions + again + [:lift(:first), :lift(:other)] + again)
 }
