@@ -115,6 +115,8 @@ fn save_block(by: Dispatch, request: Request, id: BlockId, command: BlockCommand
       any replies.carry_out_on_block failed Error(refusal) { identical(failure, refusal) }
     }
 
+    // Cutting people off may use the store's reserve.
+    if command is :make(_, _) { tx.allow_when_full() }
     replies.carry_out_on_block(edit state, settings.Given<Policy>.get(), id, command, tx.now)
   })
 }

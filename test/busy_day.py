@@ -1,6 +1,6 @@
 #!/usr/bin/env python3
 """Runs the built server: clients race until the pool runs out, the answers outlast a kill, and
-people can still be cut off once memory is full."""
+people can still be cut off or blocked once memory is full."""
 import http.client
 import itertools
 import json
@@ -37,7 +37,7 @@ def send(token, method, path, body):
     if not hasattr(local, "connection"):
         local.connection = http.client.HTTPConnection("127.0.0.1", os.environ["PORT"], timeout=60)
     headers = {"authorization": f"Bearer {token}", "content-type": "application/json"}
-    local.connection.request(method, path, json.dumps(body), headers)
+    local.connection.request(method, path, None if body is None else json.dumps(body), headers)
     reply = local.connection.getresponse()
     return reply.status, json.loads(reply.read())
 
@@ -70,6 +70,18 @@ def check_largest_inputs():
     assert send(DISPATCH, "PUT", path, dict(people, rider="+" + "9" * 65_000))[0] == 400
 
 
+def check_largest_block():
+    name = "x" * 200
+    path = "/blocks/" + name
+    people = {"rider": "+" + "9" * 15, "driver": "+" + "7" * 15}
+    assert send(DISPATCH, "PUT", path, people) == (201, {"block": name, "trips": []})
+    assert send(DISPATCH, "GET", "/grants/" + name, None)[1]["status"] == "closed"
+    for method in ["GET", "DELETE"]:
+        assert send(DISPATCH, method, path, None) == (200, {"block": name, "trips": []})
+    assert send(DISPATCH, "PUT", path + "x", people)[0] == 404
+    assert send(DISPATCH, "PUT", path, dict(people, rider="+" + "9" * 65_000))[0] == 400
+
+
 def fill_memory(client):
     for n in itertools.count(client, 16):
         people = {"rider": f"+4930{n:08}", "driver": f"+3491{n:08}"}
@@ -89,6 +101,15 @@ def check_cut_off_when_full(trip, stand_in):
     assert status == 200, body
 
 
+def check_blocked_when_full(trip, stand_in):
+    people = parties(trip)
+    check_connected(people, stand_in)
+    reply = send(DISPATCH, "PUT", f"/blocks/{trip}", people)
+    assert reply == (201, {"block": str(trip), "trips": [str(trip)]}), reply
+    call = {"caller": people["driver"], "stand_in": stand_in}
+    assert send(PHONES, "POST", "/calls/route", call)[0] == 404
+
+
 with server() as clients:
     stand_ins = clients.map(ask, range(DRIVERS * TRIPS_EACH))
     granted = [(parties(trip), stand_in) for trip, stand_in in enumerate(stand_ins) if stand_in]
@@ -100,11 +121,15 @@ assert len(uses) == len(granted) == DRIVERS * len(POOL)
 with server() as clients:
     list(clients.map(lambda grant: check_connected(*grant), granted))
     check_largest_inputs()
+    check_largest_block()
 
 # Under a much lower limit, the requests that are in flight would use up the reserve.
 with server("small", STET_MEMORY="64M") as clients:
     trips = range(len(POOL))
     stand_ins = list(clients.map(ask, trips))
+    to_block = range(TRIPS_EACH, TRIPS_EACH + len(POOL))
+    to_stop = list(clients.map(ask, to_block))
     refusals = set(clients.map(fill_memory, range(16)))
     assert refusals == {(507, "memory")}, refusals
     list(clients.map(check_cut_off_when_full, trips, stand_ins))
+    list(clients.map(check_blocked_when_full, to_block, to_stop))
