@@ -2,7 +2,7 @@
 import ./block { Block, BlockId }
 import ./grant { Ending, Grant, TripId, hides }
 import ./lease { Lease }
-import ./numbers { RealNumber, StandIn }
+import ./numbers { RealNumber, StandIn, is_same_pair }
 import ./policy { Policy }
 import ./state { State }
 
@@ -30,6 +30,8 @@ pub fn callee(state: State, caller: RealNumber, stand_in: StandIn, now: Moment) 
         or (through.driver == caller and through.rider == person))
   }
 
+  claim if result is some(person) { not state.has_block(caller, person) }
+
   held = try state.lease(caller, stand_in)
   grant = try state.grants.get(held.trip)
   if not grant.is_open(now) or grant.stand_in != stand_in { return none }
@@ -54,7 +56,7 @@ pub fn open_grant(
   claim changes_only(old state, state, trip)
   claim if succeeds { state.grants.row(trip) == result } else { identical(state, old state) }
 
-  // A valid request is only refused if the pool has run out.
+  // A valid request is only refused if the two are blocked, or the pool has run out.
   claim if (old state).kept_grant(trip, now) is some(was) {
     if was.rider == rider and was.driver == driver {
       succeeds and identical(state, old state)
@@ -65,6 +67,8 @@ pub fn open_grant(
     fails :same_person
   } else if is_in_pool(rider, policy.pool) or is_in_pool(driver, policy.pool) {
     fails :party_is_stand_in
+  } else if (old state).has_block(rider, driver) {
+    fails :blocked
   } else if succeeds {
     result.rider == rider
       and result.driver == driver
@@ -101,7 +105,7 @@ pub fn change_driver(
   claim changes_only(old state, state, trip)
   claim if succeeds { state.grants.row(trip) == result } else { identical(state, old state) }
 
-  // A valid request is never refused.
+  // A valid request is only refused if the rider and that driver are blocked.
   claim if (old state).kept_grant(trip, now) is some(was) {
     if was.ending is not none {
       fails :trip_ended
@@ -109,6 +113,8 @@ pub fn change_driver(
       fails :same_person
     } else if driver != was.driver and is_in_pool(driver, policy.pool) {
       fails :party_is_stand_in
+    } else if (old state).has_block(was.rider, driver) {
+      fails :blocked
     } else if driver == was.driver and was.stand_in is not none {
       succeeds and identical(state, old state)
     } else {
@@ -186,10 +192,12 @@ pub fn reopen(edit state: State, policy: Policy, trip: TripId, now: Moment) -> G
   claim changes_only(old state, state, trip)
   claim if succeeds { state.grants.row(trip) == result } else { identical(state, old state) }
 
-  // A valid request is only refused if the pool has run out.
+  // A valid request is only refused if the two are blocked, or the pool has run out.
   claim if (old state).kept_grant(trip, now) is some(was) {
     if was.ending is some(ended) {
-      if succeeds {
+      if (old state).has_block(was.rider, was.driver) {
+        fails :blocked
+      } else if succeeds {
         result.rider == was.rider
           and result.driver == was.driver
           and result.stand_in is some(number)
@@ -236,6 +244,39 @@ pub fn make_block(
   other: RealNumber,
   now: Moment,
 ) -> Block {
+  claim if (old state).blocks.row(id) is some(was) {
+    identical(state, old state)
+      and (if is_same_pair(was.one, was.other, one, other) {
+        succeeds and result == was
+      } else {
+        fails :block_exists
+      })
+  } else if one == other {
+    (fails :same_person) and identical(state, old state)
+  } else if is_in_pool(one, policy.pool) or is_in_pool(other, policy.pool) {
+    (fails :party_is_stand_in) and identical(state, old state)
+  } else {
+    succeeds
+      and result.one == one
+      and result.other == other
+      and state.blocks.row(id) == result
+      and state.blocks.differs_only_at(old state.blocks, id)
+      and every trip: Text {
+        if (old state).is_trip_of(trip, one, other) {
+          is_cut_off((old state).grants.row(trip), state.grants.row(trip), policy, now)
+        } else {
+          state.grants.row(trip) == (old state).grants.row(trip)
+        }
+      }
+  }
+
+  // Any other two people reach each other just as they did.
+  claim every caller: RealNumber, person: RealNumber, stand_in: StandIn, time: Moment {
+    is_same_pair(caller, person, one, other)
+      or (callee(state, caller, stand_in, time) == person)
+        == (callee(old state, caller, stand_in, time) == person)
+  }
+
   if state.blocks.get(id) is some(existing) {
     if not existing.is_between(one, other) { fail Refusal.block_exists }
     return existing
@@ -244,9 +285,22 @@ pub fn make_block(
   if one == other { fail Refusal.same_person }
   if policy.lends(one) or policy.lends(other) { fail Refusal.party_is_stand_in }
   block = Block { one, other }
+  trips = state.trips_between(one, other)
+  cut_off_all(edit state, policy, trips, now)
   state.blocks.insert(id, block)
-  for trip in state.trips_between(one, other) { cut_off(edit state, policy, trip, now) }
   block
+}
+
+fn cut_off_all(edit state: State, policy: Policy, trips: [Text], now: Moment) {
+  claim cuts_off_just(old state, state, trips, policy, now)
+  claim identical(state.blocks, old state.blocks)
+
+  for done, trip in trips {
+    invariant cuts_off_just(old state, state, trips[..done], policy, now)
+    invariant identical(state.blocks, old state.blocks)
+
+    cut_off(edit state, policy, trip, now)
+  }
 }
 
 // An ended trip's grant closes, and keeps its number for a reopening to prefer. One that's under
@@ -267,6 +321,30 @@ fn cut_off(edit state: State, policy: Policy, trip: TripId, now: Moment) {
 
 // Returns the block that was lifted.
 pub fn lift_block(edit state: State, id: BlockId) -> Block {
+  claim if (old state).blocks.row(id) is some(was) {
+    succeeds
+      and result == was
+      and state.blocks.row(id) is none
+      and state.blocks.differs_only_at(old state.blocks, id)
+      and identical(state.grants, old state.grants)
+  } else {
+    (fails :no_block) and identical(state, old state)
+  }
+
+  // Any other two people reach each other just as they did.
+  claim every caller: RealNumber, person: RealNumber, stand_in: StandIn, time: Moment {
+    ((old state).blocks.row(id) is some(was) and is_same_pair(caller, person, was.one, was.other))
+      or (callee(state, caller, stand_in, time) == person)
+        == (callee(old state, caller, stand_in, time) == person)
+  }
+
+  // Nor does it connect the two, unless the clock is set back.
+  claim every caller: RealNumber, stand_in: StandIn, time: Moment {
+    if (old state).is_valid(time, 0s) {
+      callee(state, caller, stand_in, time) == callee(old state, caller, stand_in, time)
+    }
+  }
+
   block = state.blocks.get(id) else fail Refusal.no_block
   state.blocks.remove(id)
   block
@@ -295,11 +373,54 @@ fn grant_between(rider: RealNumber, driver: RealNumber) -> Grant {
   Grant { rider, driver }
 }
 
-// No other trip's grant has changed.
+// No other trip's grant has changed, and no block.
 spec fn changes_only(before: State, after: State, trip: TripId) -> Bool {
-  every other: Text {
+  identical(after.blocks, before.blocks) and every other: Text {
     other == trip or after.grants.row(other) == before.grants.row(other)
   }
+}
+
+// What a new block does to a grant between its two people.
+spec fn is_cut_off(before: Grant?, after: Grant?, policy: Policy, now: Moment) -> Bool {
+  was = before else return after is none
+  grant = after else return false
+  if grant.rider != was.rider or grant.driver != was.driver { return false }
+  ended = was.ending else return grant.ending is none and grant.stand_in is none
+  if ended.closes_at <= now { return grant == was }
+  grant.stand_in == was.stand_in
+    and grant.ending is some(ending)
+    and ending.closes_at == now
+    and ending.forget_at == now + policy.retention
+}
+
+// These trips' grants have been cut off, and the leases that they were using cool from now. No
+// other grant or lease has changed.
+spec fn cuts_off_just(
+  before: State,
+  after: State,
+  trips: [Text],
+  policy: Policy,
+  now: Moment,
+) -> Bool {
+  (every trip: Text {
+    if trips.has(trip) {
+      is_cut_off(before.grants.row(trip), after.grants.row(trip), policy, now)
+    } else {
+      after.grants.row(trip) == before.grants.row(trip)
+    }
+  })
+    and every caller: RealNumber, stand_in: StandIn {
+      if before.lease(caller, stand_in) is some(held)
+          and trips.has(held.trip)
+          and before.grant_using(caller, stand_in, held) is some(grant)
+          and grant.is_open(now) {
+        after.lease(caller, stand_in) is some(ended)
+          and ended.is_for(held.trip, held.callee)
+          and ended.free_at == now + policy.cooling
+      } else {
+        after.lease(caller, stand_in) == before.lease(caller, stand_in)
+      }
+    }
 }
 
 spec fn is_in_pool(number: RealNumber, pool: [StandIn]) -> Bool {

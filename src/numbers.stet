@@ -29,6 +29,11 @@ pub fn RealNumber.is_same_as(self, stand_in: StandIn) -> Bool { @text == stand_i
 // real number's text, so package.stet lets only src/state call them.
 pub fn RealNumber.key_with(self, stand_in: StandIn) -> (Text, Text) { (@text, stand_in) }
 
+// Two pairs are the same two people, in either order.
+pub spec fn is_same_pair(a: RealNumber, b: RealNumber, c: RealNumber, d: RealNumber) -> Bool {
+  (a == c and b == d) or (a == d and b == c)
+}
+
 // The store's key for two people, which is the same in either order.
 pub fn RealNumber.pair_key(self, other: RealNumber) -> (Text, Text) {
   if @text < other.text { (@text, other.text) } else { (other.text, @text) }

@@ -77,6 +77,21 @@ pub fn carry_out_on_block(
   command: BlockCommand,
   now: Moment,
 ) -> Response {
+  claim if succeeds {
+    (any exchange.make_block returned made { shows_block(result, state, id, made) })
+      or (any exchange.lift_block returned lifted { shows_block(result, state, id, lifted) })
+  }
+
+  claim if fails error.Error(failure) { is_fixed_refusal(failure) }
+
+  // The exchange is given the command as it came, and nothing else can refuse it.
+  claim match command {
+    :make(one, other) => exchange.make_block(_, policy, id, one, other, now) called
+    :lift => exchange.lift_block(_, id) called
+  }
+
+  claim fails == (exchange.make_block failed or exchange.lift_block failed)
+
   status: http.Success = if state.blocks.has(id) { 200 } else { 201 }
   block = match command {
     :make(one, other) => exchange.make_block(edit state, policy, id, one, other, now)
@@ -89,12 +104,26 @@ pub fn carry_out_on_block(
 }
 
 pub fn show_block(state: State, id: BlockId) -> Response {
+  claim if state.blocks.row(id) is some(found) {
+    succeeds and shows_block(result, state, id, found)
+  } else {
+    fails
+  }
+
+  claim if fails error.Error(failure) { is_fixed_refusal(failure) }
+
   block = state.blocks.get(id) else fail refused(:no_block)
   http.json_of(200, view_block(state, id, block))
 }
 
 fn view_block(state: State, id: BlockId, block: Block) -> BlockView {
   BlockView { block: id, trips: state.trips_under_way(block) }
+}
+
+// The whole reply is made from the block's id and the ids of its people's trips.
+spec fn shows_block(reply: Response, state: State, id: BlockId, block: Block) -> Bool {
+  view = BlockView { block: id, trips: state.trips_under_way(block) }
+  identical(reply, http.json_of(200, view)) or identical(reply, http.json_of(201, view))
 }
 
 // It's one of a few errors that are the same for every request and every state.

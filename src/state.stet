@@ -7,7 +7,7 @@ import server/store
 import ./block { Block }
 import ./grant { Grant, TripId }
 import ./lease { Lease }
-import ./numbers { RealNumber, StandIn }
+import ./numbers { RealNumber, StandIn, is_same_pair }
 import ./policy { Period, Policy }
 
 pub type State {
@@ -73,14 +73,23 @@ pub fn State.grant(self, trip: TripId, now: Moment) -> Grant? {
 
 // Returns, in byte order, each trip that has a row for these two, whichever of them rides.
 pub fn State.trips_between(self, one: RealNumber, other: RealNumber) -> List<Text> {
+  claim every trip: Text { result.has(trip) == @is_trip_of(trip, one, other) }
+
   @grants.all_with_key(it => it.people, one.pair_key(other)).keys()
 }
 
 pub fn State.trips_under_way(self, block: Block) -> List<Text> {
+  claim every trip: Text {
+    result.has(trip)
+      == (@is_trip_of(trip, block.one, block.other) and @grants.row(trip)?.ending is none)
+  }
+
   @trips_between(block.one, block.other).filter(trip => @grants.get(trip)?.ending is none)
 }
 
 pub fn State.are_blocked(self, one: RealNumber, other: RealNumber) -> Bool {
+  claim result == @has_block(one, other)
+
   @blocks.count_by(it => it.people, one.pair_key(other)) > 0
 }
 
@@ -170,6 +179,16 @@ fn State.has_lease(self, caller: StandIn, now: Moment) -> Bool {
   false
 }
 
+pub spec fn State.is_trip_of(self, trip: Text, one: RealNumber, other: RealNumber) -> Bool {
+  @grants.row(trip) is some(grant) and is_same_pair(grant.rider, grant.driver, one, other)
+}
+
+pub spec fn State.has_block(self, one: RealNumber, other: RealNumber) -> Bool {
+  any id: Text {
+    @blocks.row(id) is some(block) and is_same_pair(block.one, block.other, one, other)
+  }
+}
+
 // A grant is kept until its retention ends, whether or not its row has been removed by then.
 pub spec fn State.kept_grant(self, trip: Text, now: Moment) -> Grant? {
   grant = @grants.row(trip) else return none
@@ -220,7 +239,8 @@ pub proof fn nobody_becomes_known_by_waiting(
   claim state.knows_none_of(pool, later)
 }
 
-// Both parties of each open grant hold its stand-in, until `cooling` after it closes.
+// Both parties of each open grant hold its stand-in, until `cooling` after it closes. If they're
+// blocked, it has none.
 pub spec fn State.is_valid(self, now: Moment, cooling: Period) -> Bool {
   every trip: Text {
     if @grants.row(trip) is some(grant)
@@ -228,6 +248,7 @@ pub spec fn State.is_valid(self, now: Moment, cooling: Period) -> Bool {
         and grant.stand_in is some(stand_in) {
       backs(@lease(grant.rider, stand_in), trip, grant, grant.driver, cooling)
         and backs(@lease(grant.driver, stand_in), trip, grant, grant.rider, cooling)
+        and not @has_block(grant.rider, grant.driver)
     }
   }
 }
@@ -293,7 +314,12 @@ spec fn ends_on_time(
   }
 }
 
-spec fn State.grant_using(self, caller: RealNumber, stand_in: StandIn, held: Lease) -> Grant? {
+spec fn is_cut_short(was: Grant, grant: Grant) -> Bool {
+  (was.ending is some(first) and grant.ending is some(next) and next.closes_at < first.closes_at)
+    or (was.driver == grant.driver and was.stand_in is not none and grant.stand_in is none)
+}
+
+pub spec fn State.grant_using(self, caller: RealNumber, stand_in: StandIn, held: Lease) -> Grant? {
   grant = @grants.row(held.trip) else return none
   is_between = (grant.rider == caller and grant.driver == held.callee)
     or (grant.driver == caller and grant.rider == held.callee)
@@ -337,6 +363,15 @@ pub State is saved_state.Stored {
       // for older rows that were saved under a shorter one.
       proved require every least: Period {
         if least <= cooling { may_follow(before, after, tx.now, least) }
+      }
+
+      // Only a block closes a grant early, or takes its number while it keeps its driver.
+      proved require every trip: Text {
+        if before.kept_grant(trip, tx.now) is some(was)
+            and after.grants.row(trip) is some(grant)
+            and is_cut_short(was, grant) {
+          after.has_block(was.rider, was.driver)
+        }
       }
 
       // No lease lasts longer than it has to, which would run the pool out early.
