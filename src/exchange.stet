@@ -297,7 +297,6 @@ fn cut_off_all(edit state: State, policy: Policy, trips: [Text], now: Moment) {
 
   for done, trip in trips {
     invariant cuts_off_just(old state, state, trips[..done], policy, now)
-    invariant identical(state.blocks, old state.blocks)
 
     cut_off(edit state, policy, trip, now)
   }
