@@ -43,5 +43,5 @@
 - A block is between two people, in both directions, whichever of them rides. It lasts until it's lifted, and they're blocked until their last one is.
 - Each new block cuts off every open grant between the two: an ended trip's closes at that moment, and one that's under way loses its number. So a second block closes a grant whose trip has ended since the first. Sending a block again changes nothing.
 - While two people are blocked, a new grant, a reopening and a change of driver that would put or keep them together get `blocked`. Every other refusal but `no_number_free` comes first, and asking again for a grant that exists still returns it.
-- Lifting a block connects nobody by itself.
+- Lifting a block connects nobody by itself, unless the clock has been set back to before one of the two's grants closed.
 - For an id that's in use, `block_exists` comes before `same_person` and `party_is_stand_in`, as `grant_exists` does.
