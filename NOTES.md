@@ -1,7 +1,7 @@
 # Notes
 
 ## Open questions for the owner
-- **Should a repeated write to a block be refused once what it names is gone?** Here it gets its first reply for a day, and isn't run again. So a late repeat of a `PUT` gets 201 for a block that has since been lifted. And if `RETENTION` is under a day, its `trips` may have the id of a forgotten trip, though nothing of that trip's grant.
+- **Should a withdrawn grant's stand-in be free at once for its own rider and driver?** The ticket that added withdrawals says that it "goes straight back to the pool", as though the grant had never been made. But SPEC.md and rules 2 and 8 say that it cools first, and the two may already have used it: a stranger who called back would reach the driver's or the rider's next trip. So here it cools for those two, and is free for everyone else. The cost is that the corrected trip needs another number, and gets `no_number_free` if there's none, and that the stranger's number stays known until the cooling ends.
 
 ## Rules that must always hold
 1. When I call a stand-in I reach at most one person, and if they call it back they reach me.
@@ -11,11 +11,14 @@
 5. While my grant is open its number works, whatever happens on other trips, and even after a crash.
 6. I'm only left without a number when none in the pool is free for both of us, or because of a block between us.
 7. The service never lends anyone the real number of someone it still knows, which includes both people of a block.
-8. A stand-in is free for me again exactly `COOLING` after it stopped working for me, never sooner and never later, even if a block stopped it.
+8. A stand-in is free for me again exactly `COOLING` after it stopped working for me, never sooner and never later, even if a block or a withdrawal stopped it.
 9. Once my grant's retention has ended, nobody can see it or reopen it. The one exception is a repeated write, below.
 10. While someone and I are blocked, no call connects us, on any trip or any number, even after a crash.
 11. Making or lifting a block never changes my grants with anyone else.
 12. Neither party learns of a block from us: a grant's reply has no field or status for it, and their calls get the usual `no_route`.
+13. Once my grant is withdrawn, nobody reaches me through it, even after a crash.
+14. Withdrawing a grant never changes another trip's grant, or a block.
+15. Only a withdrawal removes a grant before its retention ends, and never once its trip has ended.
 
 ## Other rules
 - A person is their phone number, so someone who both rides and drives has one set of stand-ins.
@@ -23,11 +26,11 @@
 - A change to an invalid driver, such as the rider's number, one in `POOL` or someone who's blocked with the rider, is refused whole, and the old driver stays the trip's driver. If the trip then ends, it's they who linger, and whom a reopening connects.
 - The same two people don't share a stand-in across trips.
 - Once a trip has ended, only a reopening gets it a number.
-- Only a block closes a grant early.
+- Only a block or a withdrawal closes a grant early.
 - The default periods are those in README.md.
-- A number starts to cool when it stops working: when its grant closes, when the driver is replaced, when a block takes it away, or when a reopening moves its grant to another number while it's open.
-- The same two people on the same trip are one conversation. They may get its number back while it cools, on a reopening, when a replaced driver returns, when the driver is sent again after a block, or when a forgotten trip's id is used for them again.
-- A grant stays open until dispatch ends its trip, however long that takes.
+- A number starts to cool when it stops working: when its grant closes or is withdrawn, when the driver is replaced, when a block takes it away, or when a reopening moves its grant to another number while it's open.
+- The same two people on the same trip are one conversation. They may get its number back while it cools, on a reopening, when a replaced driver returns, when the driver is sent again after a block, or when a forgotten or withdrawn trip's id is used for them again.
+- A grant stays open until dispatch ends its trip or withdraws it, however long that takes.
 - Ending a trip again changes nothing, even once it has been reopened. Reopening again extends the time.
 - Asking for a grant again returns it as it is, even if it has closed. After a change of driver, the request has to name the new one.
 - A grant reopens with the trip's last driver, and the driver can't be changed once the trip has ended.
@@ -35,9 +38,12 @@
 - Every call that leads nowhere gets the same `no_route`, whatever the reason.
 - A number that's taken out of `POOL` keeps working for its open grants, but isn't picked again, so a reopening moves its grant to another.
 - A number that's in `POOL` can't join a trip or a block. One that has left it can, even while older grants still show that number.
-- A changed period applies to later endings, reopenings, changes of driver and blocks. Times that are saved stay as they are, except that a conversation that gets its number back starts to cool afresh when it next stops.
+- A changed period applies to later endings, reopenings, changes of driver, blocks and withdrawals. Times that are saved stay as they are, except that a conversation that gets its number back starts to cool afresh when it next stops.
 - From the moment that `RETENTION` ends, every route treats the trip as having no grant, so its id can be used again. Its number goes on cooling.
-- A repeated write may get its first reply even after its id has been used again, so dispatch should wait a day before reusing one.
+- From the moment that a grant is withdrawn, every route treats the trip as having no grant, so its id can be used again at once, and no block lists it.
+- A repeated write to a forgotten or withdrawn trip gets `no_grant`, but may get its first reply once the id has been used again.
+- A repeated withdrawal gets its first reply for a day, and never withdraws a later grant. A request that was refused withdrew nothing, so its repeat is run afresh, like that of any refused write.
+- A repeated write to a block gets its first reply for a day, even if the block has been lifted or a trip that it lists is gone.
 - A token that's in both lists counts only as dispatch's.
 - The service trusts the machine's clock. One that runs ahead ends cooling and retention early, and putting it right doesn't bring them back. Setting it back can make a closed grant show its old stand-in, which works again only if neither party has since been lent it for something else, and never while they're blocked.
 - A block is between two people, in both directions, whichever of them rides. It lasts until it's lifted, and they're blocked until their last one is.
