@@ -7,7 +7,7 @@ import ./main
 import ./scene {
   show, ann, are_connected, are_cut_off, ask, expect_pool_refused, reached, bea, block, blue,
   change_driver, dan, dispatcher, eli, end, granted, lift, parties, phone_system, red, refusal,
-  reopen, show_block, usual_settings,
+  reopen, show_block, usual_settings, whole,
 }
 
 with scenarios
@@ -16,8 +16,6 @@ with scenarios
 fn with_server(settings: [Text], steps: fn()) {
   scenarios.run(main.main, settings: usual_settings + ["POOL={red}"] + settings, steps)
 }
-
-fn whole(reply: Reply) -> Text { "{reply.status()} {reply.body}" }
 
 test "a block is kept until it's lifted, even after a crash, and then its id is free" {
   with_server([], () => {

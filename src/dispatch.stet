@@ -16,6 +16,7 @@ import ./state { State, database }
 pub fn add_routes(edit router: http.Router<Text>) {
   router.write("PUT /grants/:trip*", open_grant)
   router.read("GET /grants/:trip*", show_grant)
+  router.write("DELETE /grants/:trip*", withdraw)
   router.write("PUT /grants/:trip*/driver", change_driver)
   router.write("POST /grants/:trip*/end", end_trip)
   router.write("POST /grants/:trip*/reopen", reopen)
@@ -53,6 +54,10 @@ fn end_trip(by: Dispatch, request: Request, trip: TripInPath) -> Response {
 
 fn reopen(by: Dispatch, request: Request, trip: TripInPath) -> Response {
   save(by, request, trip.text, :reopen)
+}
+
+fn withdraw(by: Dispatch, request: Request, trip: TripInPath) -> Response {
+  save(by, request, trip.text, :withdraw)
 }
 
 fn save(by: Dispatch, request: Request, trip: TripId, command: Command) -> Response {

@@ -2,7 +2,7 @@
 // path.
 import server/scenarios
 import ./main
-import ./scene { ann, are_connected, dan, eli, refusal, usual_settings }
+import ./scene { ann, are_connected, bea, dan, eli, refusal, usual_settings }
 
 with scenarios
 
@@ -46,6 +46,8 @@ fn check_id(id: Str) {
   scenarios.run(main.main, settings: usual_settings, () => {
     trip = id.percent_encode()
     replies = [
+      scene.ask(trip, bea, "+14155550203"),
+      scene.withdraw(trip),
       scene.ask(trip, ann, dan),
       scene.change_driver(trip, eli),
       scene.end(trip),
@@ -57,7 +59,7 @@ fn check_id(id: Str) {
     ]
 
     if expected_refusal(id) is some(expected) {
-      for i, action in ["", "/driver", "/end", "/reopen", "", "", "", ""] {
+      for i, action in ["", "", "", "/driver", "/end", "/reopen", "", "", "", ""] {
         // The library checks a path's length first. A block's is as long as its trip's.
         is_too_long = "/grants/{trip}{action}".size > 4096
         expect refusal(replies[i]) == if is_too_long { "414 long_address" } else { expected }
@@ -66,10 +68,11 @@ fn check_id(id: Str) {
       return
     }
 
-    expect replies.map(reply => reply.status()) == [201, 200, 200, 200, 200, 201, 200, 200]
-    for reply in replies[..5] { expect reply.text_at("trip") == id }
-    for reply in replies[5..] { expect reply.text_at("block") == id }
-    expect are_connected(ann, eli, replies[4].text_at("stand_in"))
+    expect replies.map(reply => reply.status())
+      == [201, 200, 201, 200, 200, 200, 200, 201, 200, 200]
+    for reply in replies[..7] { expect reply.text_at("trip") == id }
+    for reply in replies[7..] { expect reply.text_at("block") == id }
+    expect are_connected(ann, eli, replies[6].text_at("stand_in"))
   })
 }
 

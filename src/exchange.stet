@@ -234,6 +234,18 @@ pub fn reopen(edit state: State, policy: Policy, trip: TripId, now: Moment) -> G
   grant
 }
 
+// Removes the grant of a trip that hasn't ended, and returns it as closed. Its two people may have
+// used its stand-in, so for them that cools as it would after any other grant.
+pub fn withdraw(edit state: State, policy: Policy, trip: TripId, now: Moment) -> Grant {
+  var grant = state.grant(trip, now) else fail Refusal.no_grant
+  if grant.ending is not none { fail Refusal.trip_ended }
+
+  end_leases(edit state, trip, grant, free_at: now + policy.cooling)
+  state.grants.remove(trip)
+  grant.ending = Ending { closes_at: now, forget_at: now, is_reopened: false }
+  grant
+}
+
 // Cuts off every open grant between the two. Asking again for the same two changes nothing, so that
 // dispatch can retry.
 pub fn make_block(

@@ -413,6 +413,7 @@ test "nothing that dispatch passes on depends on who the driver is" {
     expect onlooker.put("/grants/t1/driver", `{"driver":"+14155550102"}`).status() == 200
     expect onlooker.post("/grants/t1/end", "").status() == 200
     expect onlooker.post("/grants/t1/reopen", "").status() == 200
+    expect refusal(onlooker.delete("/grants/t1")) == "409 trip_ended"
   })
 }
 

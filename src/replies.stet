@@ -3,7 +3,7 @@ import error
 import server/http { Response }
 import ./block { Block, BlockId, BlockView }
 import ./exchange { Refusal }
-import ./grant { TripId }
+import ./grant { TripId, View }
 import ./numbers { RealNumber }
 import ./policy { Policy }
 import ./state { State }
@@ -13,6 +13,7 @@ pub type Command =
   | change_driver(RealNumber)
   | end_trip
   | reopen
+  | withdraw
 
 pub fn carry_out(
   edit state: State,
@@ -21,7 +22,14 @@ pub fn carry_out(
   command: Command,
   now: Moment,
 ) -> Response {
-  claim if succeeds { shows_grant(result, state, trip, now) }
+  claim if succeeds {
+    if command is :withdraw {
+      shows_withdrawal(result, trip, now)
+    } else {
+      shows_grant(result, state, trip, now)
+    }
+  }
+
   claim if fails error.Error(failure) { is_fixed_refusal(failure) }
 
   // The exchange is given the command as it came, and nothing else can refuse it.
@@ -30,13 +38,15 @@ pub fn carry_out(
     :change_driver(driver) => exchange.change_driver(_, policy, trip, driver, now) called
     :end_trip => exchange.end_trip(_, policy, trip, now) called
     :reopen => exchange.reopen(_, policy, trip, now) called
+    :withdraw => exchange.withdraw(_, policy, trip, now) called
   }
 
   claim fails
     == (exchange.open_grant failed
       or exchange.change_driver failed
       or exchange.end_trip failed
-      or exchange.reopen failed)
+      or exchange.reopen failed
+      or exchange.withdraw failed)
 
   status: http.Success = if state.grant(trip, now) is not none { 200 } else { 201 }
   grant = match command {
@@ -44,6 +54,7 @@ pub fn carry_out(
     :change_driver(driver) => exchange.change_driver(edit state, policy, trip, driver, now)
     :end_trip => exchange.end_trip(edit state, policy, trip, now)
     :reopen => exchange.reopen(edit state, policy, trip, now)
+    :withdraw => exchange.withdraw(edit state, policy, trip, now)
   } catch refusal {
     fail refused(refusal)
   }
@@ -66,6 +77,16 @@ spec fn shows_grant(reply: Response, state: State, trip: TripId, now: Moment) ->
   state.grants.row(trip) is some(grant)
     and (identical(reply, http.json_of(200, grant.view(trip, now)))
       or identical(reply, http.json_of(201, grant.view(trip, now))))
+}
+
+// The whole reply is made from the trip's id and the time.
+spec fn shows_withdrawal(reply: Response, trip: TripId, now: Moment) -> Bool {
+  identical(reply, http.json_of(200, View {
+    trip,
+    status: :closed,
+    stand_in: none,
+    closes_at: now,
+  }))
 }
 
 pub type BlockCommand = make(RealNumber, RealNumber) | lift

@@ -4,7 +4,7 @@ import server/scenarios { move_clock, set_disk_fault, start, stored_rows, wait }
 import ./main
 import ./scene {
   ann, are_connected, ask, bea, change_driver, dan, eli, end, granted, reached, red, refusal,
-  dispatcher, parties, reopen, show, usual_settings,
+  dispatcher, parties, reopen, show, usual_settings, withdraw,
 }
 
 with scenarios
@@ -24,7 +24,7 @@ test "no route finds a grant once its retention has ended" {
     move_clock(1h - 1s)
     expect show("t1").text_at("status") == "closed"
     move_clock(1s)
-    for reply in [show("t1"), reopen("t1"), end("t1"), change_driver("t1", eli)] {
+    for reply in [show("t1"), reopen("t1"), end("t1"), change_driver("t1", eli), withdraw("t1")] {
       expect refusal(reply) == "404 no_grant"
     }
 

@@ -44,6 +44,8 @@ pub fn granted(trip: Str, rider: Str, driver: Str) -> Text {
   reply.text_at("stand_in")
 }
 
+pub fn whole(reply: Reply) -> Text { "{reply.status()} {reply.body}" }
+
 // A refusal's status and code, as in "409 no_number_free".
 pub fn refusal(reply: Reply) -> Text { "{reply.status()} {reply.text_at("error")}" }
 
@@ -83,6 +85,8 @@ pub fn change_driver(trip: Str, driver: Str) -> Reply {
 }
 
 pub fn reopen(trip: Str) -> Reply { dispatcher().post("/grants/{trip}/reopen", "") }
+
+pub fn withdraw(trip: Str) -> Reply { dispatcher().delete("/grants/{trip}") }
 
 pub fn block(id: Str, rider: Str, driver: Str) -> Reply {
   dispatcher().put("/blocks/{id}", parties(rider, driver))

@@ -338,11 +338,13 @@ pub State is saved_state.Stored {
         return new_grant?.ending is none
       }
 
-      new_grant?.rider == was.rider
+      // Until its trip ends, it can be withdrawn.
+      grant = new_grant else return was.ending is none
+      grant.rider == was.rider
     })
 
     kept_retention = tx.keeps_rule(
-      "a grant keeps its rider until its retention ends, and is then gone",
+      "a grant keeps its rider, and an ended trip's is kept just until its retention ends",
       is_retained,
     )
     proved require kept_retention

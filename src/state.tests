@@ -42,7 +42,12 @@ test "a cooling period isn't cut short" {
 
 test "a grant stays with its rider" { expect not is_allowed(granted_to(ann), granted_to(bea)) }
 
-test "an open grant isn't removed" { expect not is_allowed(granted_to(ann), State {}) }
+test "an open grant is only removed if its trip hasn't ended" {
+  is_reopened = each(true, false)
+  open = grant.Ending { closes_at: noon + 1h, forget_at: noon + 2h, is_reopened }
+  expect not is_allowed(granted_to(ann, open), State {})
+  expect is_allowed(granted_to(ann), State {})
+}
 
 test "a closed grant is only removed once its retention has ended" {
   closed = grant.Ending { closes_at: noon - 1h, forget_at: noon, is_reopened: false }
