@@ -84,7 +84,11 @@ fn save(by: Dispatch, request: Request, trip: TripId, command: Command) -> Respo
   })
 
   // The first reply to an idempotency key may outlast its grant, so refuse it once that's gone.
-  if response.is_repeat { _ = replies.show(database.state(), trip, Clock.now()) }
+  // A withdrawal's only says that it's gone.
+  if response.is_repeat and command is not :withdraw {
+    _ = replies.show(database.state(), trip, Clock.now())
+  }
+
   response
 }
 

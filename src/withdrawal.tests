@@ -1,11 +1,14 @@
 // Dispatch withdraws a grant that was made by mistake.
+import tasks
 import time
-import server/scenarios { anonymous, checkpoint, kill, move_clock, start, wait }
+import server/scenarios {
+  anonymous, checkpoint, kill, move_clock, power_loss, set_disk_fault, start, wait,
+}
 import ./main
 import ./scene {
-  ann, are_connected, are_cut_off, ask, bea, block, blue, change_driver, dan, eli, end,
-  expect_pool_refused, granted, phone_system, reached, red, refusal, reopen, show, show_block,
-  usual_settings, whole, withdraw,
+  ann, are_connected, are_cut_off, ask, bea, block, blue, change_driver, dan, dispatcher, eli, end,
+  parties, expect_pool_refused, granted, phone_system, reached, red, refusal, reopen, show,
+  show_block, usual_settings, whole, withdraw,
 }
 
 with scenarios
@@ -149,6 +152,97 @@ test "only dispatch may withdraw a grant, and no real number reaches it or the l
     for number in [ann, dan] {
       expect not replies.any(reply => reply.contains(number[1..]))
       expect since.places_reached(number[1..]).is_empty()
+    }
+  })
+}
+
+test "a late retry with the same key neither brings a grant back nor withdraws a later one" {
+  with_server([], () => {
+    opening = dispatcher().with_header("idempotency-key", "k1")
+    withdrawing = dispatcher().with_header("idempotency-key", "k2")
+    opened = opening.put("/grants/t1", parties(ann, dan))
+    withdrawn = withdrawing.delete("/grants/t1")
+    expect opened.status() == 201 and withdrawn.status() == 200
+
+    expect refusal(opening.put("/grants/t1", parties(ann, dan))) == "404 no_grant"
+    expect are_cut_off(ann, dan, red)
+    expect whole(withdrawing.delete("/grants/t1")) == whole(withdrawn)
+
+    later = dispatcher().with_header("idempotency-key", "k3").put("/grants/t1", parties(bea, eli))
+    expect later.status() == 201
+    for _ in 0..2 {
+      expect whole(withdrawing.delete("/grants/t1")) == whole(withdrawn)
+      expect whole(opening.put("/grants/t1", parties(ann, dan))) == whole(opened)
+      expect show("t1").text_at("status") == "active"
+      expect are_connected(bea, eli, red) and are_cut_off(ann, dan, red)
+      kill()
+      move_clock(23h)
+      start([])
+    }
+  })
+}
+
+test "a change of driver that's repeated with its key doesn't show a withdrawn grant" {
+  with_server(["POOL={red},{blue}"], () => {
+    _ = granted("t1", ann, dan)
+    keyed = dispatcher().with_header("idempotency-key", "to-eli")
+    body = "\{\"driver\":\"{eli}\"}"
+    stand_in = keyed.put("/grants/t1/driver", body).text_at("stand_in")
+    _ = withdraw("t1")
+    expect refusal(keyed.put("/grants/t1/driver", body)) == "404 no_grant"
+    expect are_cut_off(ann, eli, stand_in)
+  })
+}
+
+test "repeats that race a withdrawal all get its reply" {
+  with_server([], () => {
+    _ = granted("t1", ann, dan)
+    keyed = dispatcher().with_header("idempotency-key", "once")
+    set_disk_fault(:slow(100ms))
+    replies = simulate(only: [], () => tasks.map_index(3, _ => keyed.delete("/grants/t1")))
+    expect replies.all(reply => reply.status() == 200 and reply.body == replies[0].body)
+  })
+}
+
+test "whatever fails, a withdrawal is made whole or not at all, and its retry succeeds" {
+  with_server([], () => {
+    _ = granted("t1", ann, dan)
+    keyed = dispatcher().with_header("idempotency-key", "once")
+    reply = simulate(() => keyed.delete("/grants/t1"))
+    power_loss()
+    start([])
+
+    if show("t1").status() == 200 {
+      expect reply.end is not :status(200) and are_connected(ann, dan, red)
+    } else {
+      expect refusal(show("t1")) == "404 no_grant" and are_cut_off(ann, dan, red)
+    }
+
+    expect keyed.delete("/grants/t1").status() == 200 and are_cut_off(ann, dan, red)
+    expect refusal(ask("t2", ann, eli)) == "409 no_number_free"
+    move_clock(24h)
+    expect granted("t2", ann, eli) == red and granted("t3", bea, dan) == red
+  })
+}
+
+test "when a withdrawal races an ending and a change of driver, the trip ends or is withdrawn" {
+  with_server(["POOL={red},{blue}"], () => {
+    _ = granted("t1", ann, dan)
+    (withdrawn, ended, changed) = simulate(only: [], () => {
+      tasks.all(() => withdraw("t1"), () => end("t1"), () => change_driver("t1", eli))
+    })
+
+    if withdrawn.status() == 200 {
+      expect refusal(ended) == "404 no_grant" and refusal(show("t1")) == "404 no_grant"
+      expect changed.status() == 200 or refusal(changed) == "404 no_grant"
+      for stand_in in [red, blue] {
+        expect are_cut_off(ann, dan, stand_in) and reached(eli, stand_in) is none
+      }
+    } else {
+      expect refusal(withdrawn) == "409 trip_ended" and whole(show("t1")) == whole(ended)
+      expect changed.status() == 200 or refusal(changed) == "409 trip_ended"
+      driver = if changed.status() == 200 { eli } else { dan }
+      expect are_connected(ann, driver, ended.text_at("stand_in"))
     }
   })
 }
