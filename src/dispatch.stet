@@ -79,7 +79,7 @@ fn save(by: Dispatch, request: Request, trip: TripId, command: Command) -> Respo
     policy = settings.Given<Policy>.get().with_pool_rotated()
 
     // Cutting people off may use the store's reserve.
-    if command is :change_driver(_) | :end_trip { tx.allow_when_full() }
+    if command is :change_driver(_) | :end_trip | :withdraw { tx.allow_when_full() }
     replies.carry_out(edit state, policy, trip, command, tx.now)
   })
 

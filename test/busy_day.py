@@ -1,6 +1,6 @@
 #!/usr/bin/env python3
 """Runs the built server: clients race until the pool runs out, the answers outlast a kill, and
-people can still be cut off or blocked once memory is full."""
+people can still be cut off or blocked, and grants withdrawn, once memory is full."""
 import http.client
 import itertools
 import json
@@ -33,10 +33,12 @@ def server(data="data", **settings):
         process.wait()
 
 
-def send(token, method, path, body):
+def send(token, method, path, body, key=None):
     if not hasattr(local, "connection"):
         local.connection = http.client.HTTPConnection("127.0.0.1", os.environ["PORT"], timeout=60)
     headers = {"authorization": f"Bearer {token}", "content-type": "application/json"}
+    if key:
+        headers["idempotency-key"] = key
     local.connection.request(method, path, None if body is None else json.dumps(body), headers)
     reply = local.connection.getresponse()
     return reply.status, json.loads(reply.read())
@@ -82,6 +84,16 @@ def check_largest_block():
     assert send(DISPATCH, "PUT", path, dict(people, rider="+" + "9" * 65_000))[0] == 400
 
 
+def check_largest_withdrawal():
+    path = "/grants/" + "%22" * 200
+    people = {"rider": "+" + "6" * 15, "driver": "+" + "5" * 15}
+    assert send(DISPATCH, "PUT", path, people)[0] == 201
+    assert send(DISPATCH, "DELETE", path + "x", None)[0] == 404
+    status, body = send(DISPATCH, "DELETE", path, None, key="largest")
+    assert (status, body["trip"]) == (200, '"' * 200), body
+    assert send(DISPATCH, "DELETE", path, None, key="largest") == (status, body)
+
+
 def fill_memory(client):
     for n in itertools.count(client, 16):
         people = {"rider": f"+4930{n:08}", "driver": f"+3491{n:08}"}
@@ -110,6 +122,16 @@ def check_blocked_when_full(trip, stand_in):
     assert send(PHONES, "POST", "/calls/route", call)[0] == 404
 
 
+def check_withdrawn_when_full(trip, stand_in):
+    people = parties(trip)
+    check_connected(people, stand_in)
+    status, body = send(DISPATCH, "DELETE", f"/grants/{trip}", None, key=f"withdraw-{trip}")
+    assert (status, body.get("status")) == (200, "closed"), body
+    assert send(DISPATCH, "DELETE", f"/grants/{trip}", None, key=f"withdraw-{trip}") == (status, body)
+    call = {"caller": people["driver"], "stand_in": stand_in}
+    assert send(PHONES, "POST", "/calls/route", call)[0] == 404
+
+
 with server() as clients:
     stand_ins = clients.map(ask, range(DRIVERS * TRIPS_EACH))
     granted = [(parties(trip), stand_in) for trip, stand_in in enumerate(stand_ins) if stand_in]
@@ -122,6 +144,7 @@ with server() as clients:
     list(clients.map(lambda grant: check_connected(*grant), granted))
     check_largest_inputs()
     check_largest_block()
+    check_largest_withdrawal()
 
 # Under a much lower limit, the requests that are in flight would use up the reserve.
 with server("small", STET_MEMORY="64M") as clients:
@@ -129,7 +152,10 @@ with server("small", STET_MEMORY="64M") as clients:
     stand_ins = list(clients.map(ask, trips))
     to_block = range(TRIPS_EACH, TRIPS_EACH + len(POOL))
     to_stop = list(clients.map(ask, to_block))
+    to_withdraw = range(2 * TRIPS_EACH, 2 * TRIPS_EACH + len(POOL))
+    to_free = list(clients.map(ask, to_withdraw))
     refusals = set(clients.map(fill_memory, range(16)))
     assert refusals == {(507, "memory")}, refusals
     list(clients.map(check_cut_off_when_full, trips, stand_ins))
     list(clients.map(check_blocked_when_full, to_block, to_stop))
+    list(clients.map(check_withdrawn_when_full, to_withdraw, to_free))
