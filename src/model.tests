@@ -40,6 +40,7 @@ type Action =
   | change(Trip, Person)
   | end(Trip)
   | reopen(Trip)
+  | withdraw(Trip)
   | block(Complaint, Person, Person)
   | lift(Complaint)
   | pass(Hours)
@@ -259,6 +260,20 @@ fn Model.reopen(edit self, trip: Trip) {
   @expect_grant(reply, 200, trip)
 }
 
+// The grant is gone, but its two people have used its number.
+fn Model.withdraw(edit self, trip: Trip) {
+  sent_at = checkpoint().at
+  reply = scene.withdraw(trip.name)
+  known = @current.get(trip) else return expect_refusal(reply, "404 no_grant")
+  if known.ending is not none { return expect_refusal(reply, "409 trip_ended") }
+
+  ending = Ending { closes_at: @now, shown: closing_time(reply, sent_at, 0), is_reopened: false }
+  @current[trip] = Conversation { ..known, ending }
+  @expect_grant(reply, 200, trip)
+  @past.push(Conversation { ..known, cools_at: @now + @periods.cooling })
+  _ = @current.swap_remove(trip)
+}
+
 fn Model.expect_block(self, reply: Reply, status: Int, id: Complaint) {
   people = @blocks.get(id) else return expect_refusal(reply, "404 no_block")
   under_way = @current.values().filter(known => known.people() == people and known.ending is none)
@@ -360,6 +375,7 @@ fn agrees_with_model(actions: [Action]) {
         :change(trip, driver) => model.change(trip, driver)
         :end(trip) => model.end(trip)
         :reopen(trip) => model.reopen(trip)
+        :withdraw(trip) => model.withdraw(trip)
         :block(id, rider, driver) => model.block(id, rider, driver)
         :lift(id) => model.lift(id)
         :pass(hours) => {
@@ -439,6 +455,7 @@ test "the server agrees with the model on each request as a grant's retention en
     :change(:first, :d),
     :end(:first),
     :reopen(:first),
+    :withdraw(:first),
   )
 
   // The first trip's grant is kept for six hours.
@@ -460,4 +477,24 @@ test "the server agrees with the model on what follows a block" {
   for _ in 0..7 { actions.extend([:ask(:third, :d, :c), :pass(1)]) }
   again: List<Action> = [:reopen(:first), :change(:second, :c)]
   agrees_with_model(actions + again + [:lift(:first), :lift(:other)] + again)
+}
+
+// Generated actions seldom come back to a number just as a withdrawal frees it, so this asks every
+// hour.
+test "the server agrees with the model on what follows a withdrawal" {
+  set_time_limit(120s)
+
+  // The second trip is active, or has lost its number to a change of driver or a block.
+  var actions: List<Action> = [
+    :restart(each(:both, :only_red), each(Periods.all), 0),
+    each(:crash, :change(:second, :a), :block(:other, :b, :c)),
+    :pass(1),
+    :withdraw(:second),
+  ]
+
+  for _ in 0..7 {
+    actions.extend([:ask(:second, :d, :c), :ask(:third, :b, :d), :pass(1)])
+  }
+
+  agrees_with_model(actions)
 }
