@@ -11,7 +11,7 @@ import ./grant { TripId }
 import ./numbers { RealNumber }
 import ./policy { Policy }
 import ./replies { BlockCommand, Command }
-import ./state { State, database }
+import ./state { State, database, keeps_grants }
 
 pub fn add_routes(edit router: http.Router<Text>) {
   router.write("PUT /grants/:trip*", open_grant)
@@ -75,6 +75,8 @@ fn save(by: Dispatch, request: Request, trip: TripId, command: Command) -> Respo
       any replies.carry_out failed Error(refusal) { identical(failure, refusal) }
     }
 
+    claim command is :withdraw or keeps_grants(old state, state, tx.now)
+
     // Read this inside the change, where a proof knows that the store's rules see the same periods.
     policy = settings.Given<Policy>.get().with_pool_rotated()
 
@@ -123,6 +125,8 @@ fn save_block(by: Dispatch, request: Request, id: BlockId, command: BlockCommand
     claim if fails Error(failure) {
       any replies.carry_out_on_block failed Error(refusal) { identical(failure, refusal) }
     }
+
+    claim keeps_grants(old state, state, tx.now)
 
     // Cutting people off may use the store's reserve.
     if command is :make(_, _) { tx.allow_when_full() }

@@ -237,6 +237,34 @@ pub fn reopen(edit state: State, policy: Policy, trip: TripId, now: Moment) -> G
 // Removes the grant of a trip that hasn't ended, and returns it as closed. Its two people may have
 // used its stand-in, so for them that cools as it would after any other grant.
 pub fn withdraw(edit state: State, policy: Policy, trip: TripId, now: Moment) -> Grant {
+  claim changes_only(old state, state, trip)
+  claim if succeeds { state.grants.row(trip) is none } else { identical(state, old state) }
+  claim if (old state).kept_grant(trip, now) is some(was) {
+    if was.ending is none { succeeds } else { fails :trip_ended }
+  } else {
+    fails :no_grant
+  }
+
+  // Its rider and its driver reach nobody on its number, even if the clock is then set back.
+  claim if succeeds
+      and (old state).is_valid(now, 0s)
+      and (old state).grants.row(trip) is some(was)
+      and was.stand_in is some(number) {
+    every time: Moment {
+      callee(state, was.rider, number, time) is none
+        and callee(state, was.driver, number, time) is none
+    }
+  }
+
+  // No call goes through this trip, and every other call leads where it did.
+  claim every caller: RealNumber, stand_in: StandIn, time: Moment {
+    if succeeds and (old state).lease(caller, stand_in)?.trip == trip {
+      callee(state, caller, stand_in, time) is none
+    } else {
+      callee(state, caller, stand_in, time) == callee(old state, caller, stand_in, time)
+    }
+  }
+
   var grant = state.grant(trip, now) else fail Refusal.no_grant
   if grant.ending is not none { fail Refusal.trip_ended }
 

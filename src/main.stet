@@ -31,7 +31,7 @@ claim never uses Database.write except [dispatch.save, dispatch.save_block]
 
 fn add_routes(edit router: http.Router<Text>) {
   // Only these see the stored data, and all but the last claim that they add no refusal of
-  // their own.
+  // their own. Those that write claim `keeps_grants` of every change but a withdrawal.
   claim never uses saved_state.Store except [
     dispatch.save,
     dispatch.show_grant,

@@ -56,12 +56,16 @@ pub fn add_cleanup(edit router: http.Router<Text>) {
 }
 
 fn forget_grant(edit state: State, edit tx: Tx, trip: Text) {
+  claim keeps_grants(old state, state, tx.now)
+
   if state.grants.get(trip) is some(grant) and grant.is_past_retention(tx.now) {
     state.grants.remove(trip)
   }
 }
 
 fn forget_lease(edit state: State, edit tx: Tx, key: (Text, Text)) {
+  claim keeps_grants(old state, state, tx.now)
+
   if state.leases.get(key) is some(held) and held.has_cooled(tx.now) { state.leases.remove(key) }
 }
 
@@ -193,6 +197,14 @@ pub spec fn State.has_block(self, one: RealNumber, other: RealNumber) -> Bool {
 pub spec fn State.kept_grant(self, trip: Text, now: Moment) -> Grant? {
   grant = @grants.row(trip) else return none
   if grant.ending is some(ending) and ending.forget_at <= now { none } else { grant }
+}
+
+// No grant has been removed before its retention ends. `State.rules` can't tell a withdrawal from
+// another change, so each of the others has to claim this.
+pub spec fn keeps_grants(before: State, after: State, now: Moment) -> Bool {
+  every trip: Text {
+    if before.kept_grant(trip, now) is not none { after.grants.row(trip) is not none }
+  }
 }
 
 spec fn State.has_party(self, trip: Text, person: RealNumber, now: Moment) -> Bool {
