@@ -1,7 +1,7 @@
 #!/usr/bin/env python3
-"""Opens 200,000 trips on the built server, and checks that blocking a pair then takes about as long
-as opening a trip. Then it blocks two people who have 20,000 trips together. This takes over a
-minute, so the gate leaves it out. Run `stet build && slow/many_grants.py tmp/main`."""
+"""Opens 200,000 trips on the built server, and checks that blocking a pair or withdrawing a grant
+then takes about as long as opening a trip. Then it blocks two people who have 20,000 trips together.
+This takes over a minute, so the gate leaves it out. Run `stet build && slow/many_grants.py tmp/main`."""
 import http.client
 import json
 import os
@@ -44,6 +44,11 @@ def block(trip):
     assert reply == (201, {"block": f"b{trip}", "trips": [str(trip)]}), reply
 
 
+def withdraw(trip):
+    status, body = send("DELETE", f"/grants/{trip}")
+    assert (status, body.get("status")) == (200, "closed"), body
+
+
 def seconds(action, *args):
     began = time.monotonic()
     action(*args)
@@ -75,12 +80,14 @@ with tempfile.TemporaryDirectory() as data:
             list(clients.map(open_trip, range(TRIPS)))
 
         # They take turns, so that a busy machine slows both alike.
-        opening = blocking = 0
+        opening = blocking = withdrawing = 0
         for n in range(TIMED):
             opening += seconds(open_trip, TRIPS + n)
             blocking += seconds(block, n * (TRIPS // TIMED))
-        print(f"{TIMED} trips took {opening:.2f} s, and {TIMED} blocks {blocking:.2f} s")
-        assert blocking < 2 * opening
+            withdrawing += seconds(withdraw, n * (TRIPS // TIMED) + 1)
+        print(f"{TIMED} trips took {opening:.2f} s, {TIMED} blocks {blocking:.2f} s, "
+              f"and {TIMED} withdrawals {withdrawing:.2f} s")
+        assert blocking < 2 * opening and withdrawing < 2 * opening
 
         for n in range(TOGETHER):
             add_trip_together(n)
