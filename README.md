@@ -1,6 +1,6 @@
 # Borrowed Phone Numbers
 
-An HTTP service that lets riders and drivers call each other through a small pool of stand-in numbers. Dispatch asks for a grant for each trip, and the phone system asks where each call goes. One stand-in serves many people at once, but only one conversation for each of them. Dispatch can also block two people from reaching each other.
+An HTTP service that lets riders and drivers call each other through a small pool of stand-in numbers. Dispatch asks for a grant for each trip, and the phone system asks where each call goes. One stand-in serves many people at once, but only one conversation for each of them. Dispatch can also withdraw a grant that was made by mistake, and block two people from reaching each other.
 
 ## Running it
 
@@ -31,7 +31,7 @@ The pool needs more numbers than a driver and a rider together use in one coolin
 
 The server won't start if `POOL` has the number of someone it still knows: the rider or driver of a grant that isn't past `RETENTION`, either person of a block, or anyone for whom a stand-in is still cooling. It exits with status 2, and names the first such number as `entry N`, counting from 1. **It can't recognize someone it has never met or has forgotten,** and would lend their number like any other, so check `POOL` yourself too. Once a number has left `POOL` its owner may join a trip or a block, but the grants that already had it go on showing it until they close or move, perhaps to the owner's own rider.
 
-Grants are kept in memory, where a GB holds about 1.7 million trips, or 650,000 while their idempotency keys last. Once it's full, new grants get 507, but calls are still routed, and a reserve lets drivers be changed, trips be ended and blocks be made.
+Grants are kept in memory, where a GB holds about 1.7 million trips, or 650,000 while their idempotency keys last. Once it's full, new grants get 507, but calls are still routed, and a reserve lets drivers be changed, trips be ended, grants be withdrawn and blocks be made.
 
 A build from before there were blocks won't start on data that has had one.
 
@@ -46,8 +46,11 @@ Numbers are in E.164, as in `+14155550123`. `:trip` is dispatch's own id, of up 
 | `PUT /grants/:trip/driver` | `{driver}` | Cuts the old driver off, and picks **another stand-in**. If none is free the status is `needs_number`, so send it again later |
 | `POST /grants/:trip/end` | | Ends the trip, and lets the grant linger |
 | `POST /grants/:trip/reopen` | | Reopens an ended trip's grant, on its last stand-in if that's still free |
+| `DELETE /grants/:trip` | | Withdraws the grant of a trip that hasn't ended, and returns it as `closed` at that moment. Its calls stop at once, and the trip then has no grant |
 
-Each returns `{trip, status, stand_in, closes_at}`, which is safe to show to either party. The status is `active`, `needs_number`, `lingering`, `reopened` or `closed`. A write that succeeded and is repeated within a day, with the same `idempotency-key` header, gets its first reply, even if the grant has changed since, or 404 `no_grant` if its retention has ended and the trip has no new one. So use a new key to retry a `needs_number`, and after a late retry, `GET` the grant before you show its number. A repeat may get its first reply even after its id has been used again, so wait a day before you reuse an id.
+Each returns `{trip, status, stand_in, closes_at}`, which is safe to show to either party. The status is `active`, `needs_number`, `lingering`, `reopened` or `closed`. A write that succeeded and is repeated within a day, with the same `idempotency-key` header, gets its first reply, even if the grant has changed since, or 404 `no_grant` if it has been withdrawn or its retention has ended, and the trip has no new one. So use a new key to retry a `needs_number`, and after a late retry, `GET` the grant before you show its number. A repeat may get its first reply even after its id has been used again, and that reply is then about the earlier grant.
+
+A withdrawn trip's id can be used again at once, with a new key. **Its stand-in still cools for its rider and its driver,** who may have used it, so the corrected trip gets another number, or `no_number_free` if there's none. Anyone else can be lent it at once, and so can the same two under the same id. A withdrawal that succeeded and is repeated within a day with its key gets its first reply, and never withdraws a later grant. One that was refused, or has no key, is run again.
 
 `:block` is dispatch's own id too, such as a complaint's. It has the same form as `:trip`, but the two kinds never collide.
 
@@ -57,7 +60,7 @@ Each returns `{trip, status, stand_in, closes_at}`, which is safe to show to eit
 | `GET /blocks/:block` | | Shows the block |
 | `DELETE /blocks/:block` | | Lifts the block and forgets it. That connects nobody, so send the driver again or reopen the grant |
 
-Each returns `{block, trips}`, where `trips` has the ids of the two's trips that haven't ended, in byte order. **Don't show either party that, or the refusal `blocked`.** A new block cuts off every open grant between the two, whichever of them rides: an ended trip's closes, and one that's under way is left `needs_number`. Until their last block is lifted, no call connects them, and a new grant, a reopening or a change of driver that would put or keep them together gets 409 `blocked`. A write that's repeated within a day with its key gets its first reply, even if the block has since been lifted, so after a late retry, `GET` the block.
+Each returns `{block, trips}`, where `trips` has the ids of the two's trips that haven't ended, in byte order. **Don't show either party that, or the refusal `blocked`.** A new block cuts off every open grant between the two, whichever of them rides: an ended trip's closes, and one that's under way is left `needs_number`. Until their last block is lifted, no call connects them, and a new grant, a reopening or a change of driver that would put or keep them together gets 409 `blocked`. A write that's repeated within a day with its key gets its first reply, even if the block has since been lifted or a trip that it lists is gone, so after a late retry, `GET` the block.
 
 The phone system sends `POST /calls/route` with `{caller, stand_in}`, and gets `{connect_to, caller_id}`. It has to show the callee `caller_id`, and never the caller's own number. `GET /healthz` needs no token.
 
@@ -70,9 +73,9 @@ A refusal is `{error, message}`: 400 for a malformed body, 401 or 403 for the wr
 - No call connects two people who have a block, even if the clock has been set back. No open grant between them has a number.
 - Someone who dials a stand-in twice within a cooling period never reaches two different people. Nor is that stand-in theirs on two trips within the period.
 - An open grant's stand-in works in both directions.
-- A number is free again exactly `COOLING` after it stops working, which is when its grant closes, its driver is replaced, a block takes it away or a reopening moves its open grant to another. Only a trip that's under way holds one with no end.
-- A grant's closing is only brought forward, or its number taken away while it keeps its driver, if its two people are blocked.
-- A grant keeps its rider, and isn't removed, until `RETENTION` after it closes. From then on it can't be reopened.
+- A number is free again exactly `COOLING` after it stops working, which is when its grant closes or is withdrawn, its driver is replaced, a block takes it away or a reopening moves its open grant to another. Only a trip that's under way holds one with no end.
+- Unless it's withdrawn, a grant's closing is only brought forward, or its number taken away while it keeps its driver, if its two people are blocked.
+- A grant keeps its rider. Once its trip has ended, it isn't removed until `RETENTION` after it closes, and from then on it can't be reopened.
 
 **Proved of the pool:**
 - The check at the start refuses a pool just when it has the number of someone who's still known, and finds the first one.
@@ -82,6 +85,7 @@ A refusal is `{error, message}`: 400 for a malformed body, 401 or 403 for the wr
 - A valid request to open or reopen a grant is refused if the two are blocked. Otherwise it gets a number from the pool, unless each one is in use or cooling for another conversation of a party's, or is a party's own.
 - Until its trip ends, a grant's driver can always be changed, even if no number is free, unless the new driver's number is the rider's or is in `POOL`, or the two are blocked. The old driver is then cut off from the grant's old number.
 - Ending a trip that has a grant always succeeds, and the first time sets it to close after `LINGER`. Reopening sets it to close after `REOPEN_FOR`, unless it was to close later.
+- Withdrawing a grant succeeds just when its trip hasn't ended, and removes it. Its rider and driver then reach nobody on its number, and every other call leads where it did. No other request, and no cleanup, removes a grant before its retention ends.
 - From the moment that a grant's retention ends, each request treats its trip as having no grant.
 - A valid request for a new block always succeeds. It closes the open grants of the two's ended trips at that moment, with `RETENTION` counted from it, takes the numbers of their trips that are under way, and changes no other grant. Sending it again changes nothing.
 - Lifting a block removes just that block, changes no grant and connects nobody. No other request changes or removes a block.
@@ -91,16 +95,17 @@ A refusal is `{error, message}`: 400 for a malformed body, 401 or 403 for the wr
 **Proved of what the routes send:**
 - The phone system is told the callee, and the dialed stand-in to show them, and nothing else. Every call that leads nowhere gets the same refusal.
 - A block's reply is its id, and the ids of just those trips of its two people that haven't ended. Their order is only tested.
+- A withdrawal's reply is the trip's id, `closed`, no stand-in and the time of the change.
 - Every other route's reply is a grant's `{trip, status, stand_in, closes_at}`. That doesn't depend on its real numbers, apart from which stand-in was free, and that stand-in is neither of them.
 - The `stand_in` that's shown is the number that connects the trip's rider and driver at that moment, and is null if none does.
 - A refusal that comes from looking at the grants or the blocks is one of ten fixed errors.
 
 **Where the proofs stop:**
 - They trust Stet's store and HTTP library, so they don't cover a refusal that the library makes, such as a 400 or a 507, or its replay of a reply for an idempotency key. They say nothing of a request that panics, or of how long one takes.
-- Those of cooling, that open grants and the numbers shown work, that a blocked pair's grants have no number and that lifting connects nobody, assume that the store began empty. They and those of the pool assume that the clock is never set back. If `COOLING` changes, the shortest period is the one that's proved.
+- Those of cooling, that open grants and the numbers shown work, that a blocked pair's grants have no number, that a withdrawn grant's two people reach nobody on its number and that lifting connects nobody, assume that the store began empty. They and those of the pool assume that the clock is never set back. If `COOLING` changes, the shortest period is the one that's proved.
 - The ids of trips and blocks are sent back as they came, and so is the name of an unknown field in a body, so dispatch mustn't put a real number in those.
 - They don't cover the number of someone whom the service had never met or had forgotten when it was lent. Its grants keep that number even if its owner joins a trip or a block after it has left `POOL`.
 
-**Also checked at every save,** even if the clock has been set back: that no number is reused before it has cooled, and that a grant keeps its rider, isn't removed early and isn't reopened past its retention.
+**Also checked at every save,** even if the clock has been set back: that no number is reused before it has cooled, that a grant keeps its rider, and that an ended trip's grant isn't removed early or reopened past its retention.
 
-**Only tested:** that the server checks its pool before it answers, and what a refused start prints, that a repeated write is refused once its grant is gone, that each route turns its path and body into the right command, and passes on the latest state, the time and the operator's settings, who may call it, a reply's `status` and `closes_at` and which HTTP status it has, that the library's errors and the logs hold no real number, the format of numbers and settings, which free number is picked, that old rows do get removed, that people can be cut off or blocked when memory is full, that the cleanup leaves blocks alone, that blocks apply to older data and don't slow as other people's grants pile up, and that saved grants and blocks survive crashes and races. The tests also compare the whole server's replies with a plain model of the spec, across restarts that change `POOL` and the periods.
+**Only tested:** that the server checks its pool before it answers, and what a refused start prints, that a repeated write is refused once its grant is gone, that a repeated withdrawal gets its first reply and leaves a later grant alone, that each route turns its path and body into the right command, and passes on the latest state, the time and the operator's settings, who may call it, a reply's `status`, `closes_at` and HTTP status unless it's a withdrawal's, that the library's errors and the logs hold no real number, the format of numbers and settings, which free number is picked, that old rows do get removed, that people can be cut off or blocked and grants withdrawn when memory is full, that the cleanup leaves blocks alone, that blocks apply to older data and don't slow as other people's grants pile up, and that saved grants, withdrawals and blocks survive crashes and races. The tests also compare the whole server's replies with a plain model of the spec, across restarts that change `POOL` and the periods.
