@@ -73,19 +73,19 @@ A refusal is `{error, message}`: 400 for a malformed body, 401 or 403 for the wr
 - No call connects two people who have a block, even if the clock has been set back. No open grant between them has a number.
 - Someone who dials a stand-in twice within a cooling period never reaches two different people. Nor is that stand-in theirs on two trips within the period.
 - An open grant's stand-in works in both directions.
-- A number is free again exactly `COOLING` after it stops working, which is when its grant closes or is withdrawn, its driver is replaced, a block takes it away or a reopening moves its open grant to another. Only a trip that's under way holds one with no end.
-- Unless it's withdrawn, a grant's closing is only brought forward, or its number taken away while it keeps its driver, if its two people are blocked.
-- A grant keeps its rider. Once its trip has ended, it isn't removed until `RETENTION` after it closes, and from then on it can't be reopened.
+- A number is free again for its two people exactly `COOLING` after it stops working. Until then, only the same two can get it back, under the same trip id. It stops when its grant closes or is withdrawn, its driver is replaced, a block takes it away or a reopening moves its open grant to another. Only a trip that's under way holds one with no end.
+- Only a block or a withdrawal closes a grant early. Only a block or a change of driver leaves an open grant with no number.
+- A grant keeps its rider. Once its trip has ended, it isn't removed before the saved end of its retention, and can't be reopened after that.
 
 **Proved of the pool:**
 - The check at the start refuses a pool just when it has the number of someone who's still known, and finds the first one.
 - Once that has passed, nobody whose number is in the pool becomes known, and a grant only ever gets a number from the pool. So no known person's number is lent.
 
 **Proved of dispatch's requests,** in the functions that decide them:
-- A valid request to open or reopen a grant is refused if the two are blocked. Otherwise it gets a number from the pool, unless each one is in use or cooling for another conversation of a party's, or is a party's own.
+- A valid request for a new grant or a reopening is refused if the two are blocked. Otherwise it gets a number from the pool, unless none is free for both. A number isn't free for someone if it's their own, or is in use or cooling for another conversation of theirs.
 - Until its trip ends, a grant's driver can always be changed, even if no number is free, unless the new driver's number is the rider's or is in `POOL`, or the two are blocked. The old driver is then cut off from the grant's old number.
-- Ending a trip that has a grant always succeeds, and the first time sets it to close after `LINGER`. Reopening sets it to close after `REOPEN_FOR`, unless it was to close later.
-- Withdrawing a grant succeeds just when its trip hasn't ended, and removes it. Its rider and driver then reach nobody on its number, and every other call leads where it did. No other request, and no cleanup, removes a grant before its retention ends.
+- Ending a trip that has a grant always succeeds, and the first time sets it to close after `LINGER`. Reopening sets it to close after `REOPEN_FOR`, unless it was to close later. Either way, its retention ends `RETENTION` after it closes.
+- Withdrawing a grant succeeds just when its trip hasn't ended, and removes it. Its rider and driver then reach nobody on its number until it's lent to them again, and every other call leads where it did. No other request, and no cleanup, removes a grant before its retention ends.
 - From the moment that a grant's retention ends, each request treats its trip as having no grant.
 - A valid request for a new block always succeeds. It closes the open grants of the two's ended trips at that moment, with `RETENTION` counted from it, takes the numbers of their trips that are under way, and changes no other grant. Sending it again changes nothing.
 - Lifting a block removes just that block, changes no grant and connects nobody. No other request changes or removes a block.
@@ -96,16 +96,35 @@ A refusal is `{error, message}`: 400 for a malformed body, 401 or 403 for the wr
 - The phone system is told the callee, and the dialed stand-in to show them, and nothing else. Every call that leads nowhere gets the same refusal.
 - A block's reply is its id, and the ids of just those trips of its two people that haven't ended. Their order is only tested.
 - A withdrawal's reply is the trip's id, `closed`, no stand-in and the time of the change.
-- Every other route's reply is a grant's `{trip, status, stand_in, closes_at}`. That doesn't depend on its real numbers, apart from which stand-in was free, and that stand-in is neither of them.
+- Every other reply to dispatch is a grant's `{trip, status, stand_in, closes_at}`. The two real numbers affect only which stand-in was free, and that stand-in is neither of them.
 - The `stand_in` that's shown is the number that connects the trip's rider and driver at that moment, and is null if none does.
-- A refusal that comes from looking at the grants or the blocks is one of ten fixed errors.
+- When dispatch is refused because of the grants or the blocks, it gets one of ten fixed errors, so none holds a real number. That it gets the right one is only tested.
 
 **Where the proofs stop:**
-- They trust Stet's store and HTTP library, so they don't cover a refusal that the library makes, such as a 400 or a 507, or its replay of a reply for an idempotency key. They say nothing of a request that panics, or of how long one takes.
-- Those of cooling, that open grants and the numbers shown work, that a blocked pair's grants have no number, that a withdrawn grant's two people reach nobody on its number and that lifting connects nobody, assume that the store began empty. They and those of the pool assume that the clock is never set back. If `COOLING` changes, the shortest period is the one that's proved.
+- They trust Stet's store and HTTP library, and don't cover a refusal that the library makes. So even a request that "always succeeds", such as a block, can get 507 when memory or the disk is full, and then cuts nobody off.
+- They don't cover a repeat with an idempotency key, whose reply may be out of date, or a request that panics, or how long one takes.
+- For dispatch's requests, they cover the decision. That a route asks for the right one, and saves just what was decided, is only tested.
+- Every period is measured by the machine's clock, so one that jumps ahead cuts it short. If `COOLING` changes, the shortest period is the one that's proved.
+- The proofs of the pool assume that the clock is never set back. So do these, which also assume that the store began empty:
+  - Numbers cool for the right time.
+  - An open grant's number works, and is the one that's shown.
+  - A blocked pair's open grants have no number, and lifting a block connects nobody.
+  - A withdrawn grant's two people reach nobody on its number.
 - The ids of trips and blocks are sent back as they came, and so is the name of an unknown field in a body, so dispatch mustn't put a real number in those.
 - They don't cover the number of someone whom the service had never met or had forgotten when it was lent. Its grants keep that number even if its owner joins a trip or a block after it has left `POOL`.
 
 **Also checked at every save,** even if the clock has been set back: that no number is reused before it has cooled, that a grant keeps its rider, and that an ended trip's grant isn't removed early or reopened past its retention.
 
-**Only tested:** that the server checks its pool before it answers, and what a refused start prints, that a repeated write is refused once its grant is gone, that a repeated withdrawal gets its first reply and leaves a later grant alone, that each route turns its path and body into the right command, and passes on the latest state, the time and the operator's settings, who may call it, a reply's `status`, `closes_at` and HTTP status unless it's a withdrawal's, that the library's errors and the logs hold no real number, the format of numbers and settings, which free number is picked, that old rows do get removed, that people can be cut off or blocked and grants withdrawn when memory is full, that the cleanup leaves blocks alone, that blocks apply to older data and don't slow as other people's grants pile up, and that saved grants, withdrawals and blocks survive crashes and races. The tests also compare the whole server's replies with a plain model of the spec, across restarts that change `POOL` and the periods.
+**Only tested:**
+- The server checks its pool before it answers, and what a refused start prints.
+- Who may call each route, and that it passes on its path and body, the latest state, the time and the operator's settings.
+- A reply's `status`, `closes_at` and HTTP status, unless it's a withdrawal's.
+- A repeated write is refused once its grant is gone. A repeated withdrawal gets its first reply, and leaves a later grant alone.
+- The library's errors and the logs hold no real number.
+- The format of numbers and settings, and which free number is picked.
+- The cleanup does remove old rows, and leaves blocks alone.
+- People can be cut off or blocked, and grants withdrawn, when memory has just filled up.
+- Blocks apply to older data, and don't slow as other people's grants pile up.
+- Saved grants, withdrawals and blocks survive crashes and races.
+
+The tests also compare the whole server's replies with a plain model of the spec, across restarts that change `POOL` and the periods.
