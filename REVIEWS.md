@@ -33,3 +33,31 @@ README.md or NOTES.md names each of these, apart from the reserve's size. Each w
 - **A refused change of driver leaves the old driver connected.** With R and E blocked, sending E for R and D's trip gets `blocked`. D still reaches R, and it's D whom a reopening connects.
 - **A rider can be shown their driver's real number, if it was once in `POOL`.** Open t1 for R on X, restart with `POOL` Y, and open t2 for R with X as the driver. t1 goes on showing X.
 - **A wrong clock.** A jump of 25 hours ahead ends cooling at once, so R is lent X for E straight after D. Once the clock is put right, R and D's trip shows X again, which now takes R to E. A step back of only 5 seconds, just after a block is made and lifted, reconnects an ended trip's two people.
+
+## 2027-01-08, a second review, at 118d02c
+
+The code hasn't changed since the review above, and the names are the same.
+
+**Tried,** on the built server: reopenings after blocks; keys on writes that change nothing; ids that might collide once decoded; each data file removed, emptied or damaged; the data folder replaced while in use, or reached through a link; a file that can't grow; two older builds' data, and going back to the last build before blocks; SIGTERM under load; a log that nobody reads; 5,000 bad tokens; 200,000 trips with a retention of a second; filling memory, letting it all expire and filling it again; each kind of request with full memory, at 64 to 512 MB, and cutting people off at 1 GB; and README.md's example and its figures for memory, which hold. No call was crossed, and no reply to dispatch that I read showed a party's number.
+
+### Bugs
+
+1. **After a block, a reopening doesn't go back to the trip's last stand-in, though that's free.** It's a small one, and needs a block that was made while the trip was under way.
+   - Input: `POOL` is X and Y. Open t1 for R and D, and say that it gets X. Block the two, lift the block, end t1 and reopen it.
+   - Right: `reopened` on X. README.md says that a grant reopens "on its last stand-in if that's still free". X is free for these two on this trip, and they do get it if it's all of `POOL`. It's also the only number in their call histories. NOTES.md says only that they "may" get it back.
+   - Seen: `reopened` on Y in 11 runs of 20. R calling X then gets `no_route`, and since X is cooling too, a new trip for R and E gets `no_number_free`. With 30 numbers, 39 of 40 such reopenings moved. If the trip ended before the block, none of 40 did.
+
+**Bug 2 of the review above was seen again,** in one of 13 runs, so it isn't confined to 128 MB. With `STET_MEMORY=512M`, open and end trips with keys until new ones get 507 (about 368,000), go on trying for 3 seconds, and kill and restart the server. All 20 blocks and all 20 changes of driver got 507, and again after a second restart. Eight more runs at 512 MB and 1 GB didn't repeat it. After a restart, the log's figure for the memory in use ranged from 346 to 373 MB for nearly the same number of trips.
+
+### More gaps that could hurt a user, for the owner to decide
+
+Each was seen. The first four follow from README.md or NOTES.md, and neither names the rest.
+
+- **An ending that arrives before its opening leaves the grant open for good.** End t1 (404), and then open it: D reaches R until dispatch ends it again. No route lists open grants, so dispatch can't find one that it has lost track of.
+- **A late retry with no key undoes a cut-off.** Open t1 for Q and D, withdraw it, and send the opening again: the stranger Q reaches D. A late change of driver brings the replaced one back in the same way. Keys are optional, and README.md's example sends none.
+- **A mistyped rider can't be put right once the trip has ended.** Withdrawing gets `trip_ended`, and asking for R gets `grant_exists`. A reopening for lost property then connects D to the stranger.
+- **A person's number that's put in `POOL` by mistake is lent out, if the service hasn't met them.** With Q in `POOL`, R and D are shown Q's number, and Q's own trip gets `party_is_stand_in`.
+- **Lost property is refused when memory is full.** A reopening with a key gets 507, and so does asking again, with a new key, for a grant that exists. README.md says that only of new grants.
+- **A start with the wrong `DATA` forgets every block and cooling number.** The default is relative, so starting in another folder would do the same. Blocked R and D were given a grant and connected. The log warns of it, and `DATA_THERE=1` refuses such a start, but README.md mentions neither that nor backups.
+- **A journal whose end is zeroed after a kill is taken for a write that never finished.** With its last quarter zeroed, the server started without a block that had got 201, and D reached R. The log spoke only of 47 incomplete bytes. After a clean stop, the same damage refuses the start.
+- **`/healthz` says `ok` while nothing can be saved.** After the data folder was replaced under a running server, every block got 503 for the 14 seconds that I watched, so the calls that it was to stop weren't cut off.
