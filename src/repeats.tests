@@ -1,9 +1,9 @@
 // Dispatch repeats a write with its idempotency key.
-import server/scenarios { TestClient, kill, start }
+import server/scenarios { Reply, TestClient, kill, start, stored_rows }
 import ./main
 import ./scene {
-  ann, ask, bea, bearer, blue, dan, dispatch_token, parties, phone_system, phone_token, reached,
-  red, refusal, show, show_block, usual_settings, whole,
+  Write, ann, ask, bea, bearer, blue, dan, dispatch_token, parties, phone_system, phone_token,
+  reached, red, refusal, show, show_block, usual_settings, whole,
 }
 
 with scenarios
@@ -60,5 +60,53 @@ test "a lifting that's repeated after every token was replaced leaves a later bl
     expect whole(keyed(dispatch_token, "k2").delete("/blocks/b1")) == whole(lifted)
     expect show_block("b1").status() == 200
     expect refusal(ask("t1", ann, dan)) == "409 blocked"
+  })
+}
+
+type Step = write(Write) | replace_tokens
+type Steps = List<Step> where it.size <= 12
+
+data Done { write: Write, key: Text, reply: Reply }
+
+// Dispatch has two tokens at a time, and no two ever have the same name.
+fn tokens(generation: Int) -> List<Text> {
+  ["{dispatch_token}-{generation}a", "{dispatch_token}-{generation}b"]
+}
+
+fn tokens_setting(generation: Int) -> Text {
+  "DISPATCH_TOKENS={tokens(generation).map(token => "name-of-{token}:{token}").join(",")}"
+}
+
+fn Done.expect_repeat_changes_nothing(self, token: Str) {
+  before = stored_rows()
+  repeat = @write.send(keyed(token, @key))
+  expect stored_rows() == before
+
+  shown = bearer("dispatch", token).get("/grants/t1")
+  is_grant_gone = @write is not :withdraw | :block | :lift and shown.status() == 404
+  expect whole(repeat) == whole(if is_grant_gone { shown } else { @reply })
+}
+
+test "no write that succeeded is done again, whichever token repeats it" (steps: Steps) {
+  set_time_limit(120s)
+  with_server([tokens_setting(0)], () => {
+    var generation = 0, done = List<Done>()
+    for i, step in [Step.write(:open)] + steps {
+      match step {
+        :write(write) => {
+          reply = write.send(keyed(tokens(generation)[i % 2], "k{i}"))
+          if reply.status() < 300 { done.push(Done { write, key: "k{i}", reply }) }
+        }
+        :replace_tokens => {
+          generation += 1
+          kill()
+          start([tokens_setting(generation)])
+        }
+      }
+
+      for earlier in done {
+        for token in tokens(generation) { earlier.expect_repeat_changes_nothing(token) }
+      }
+    }
   })
 }
