@@ -19,6 +19,7 @@
 13. Once my grant is withdrawn, nobody reaches me through it, even after a crash.
 14. Withdrawing a grant never changes another trip's grant, or a block.
 15. Only a withdrawal removes a grant before its retention ends, and never once its trip has ended.
+16. A write that succeeded is never done again when it's repeated within a day with its key, whichever of dispatch's tokens sends it.
 
 ## Other rules
 - A person is their phone number, so someone who both rides and drives has one set of stand-ins.
@@ -45,6 +46,7 @@
 - A repeated withdrawal gets its first reply for a day, and never withdraws a later grant. A request that was refused withdrew nothing, so its repeat is run afresh, like that of any refused write.
 - A repeated write to a block gets its first reply for a day, even if the block has been lifted or a trip that it lists is gone.
 - A token that's in both lists counts only as dispatch's.
+- The log calls every one of dispatch's tokens `dispatch`, whatever its name.
 - The service trusts the machine's clock. One that runs ahead ends cooling and retention early, and putting it right doesn't bring them back. Setting it back can make a closed grant show its old stand-in, which works again only if neither party has since been lent it for something else, and never while they're blocked.
 - A block is between two people, in both directions, whichever of them rides. It lasts until it's lifted, and they're blocked until their last one is.
 - Each new block cuts off every open grant between the two: an ended trip's closes at that moment, and one that's under way loses its number. So a second block closes a grant whose trip has ended since the first. Sending a block again changes nothing.

@@ -62,6 +62,8 @@ A withdrawn trip's id can be used again at once, with a new key. **Its stand-in 
 
 Each returns `{block, trips}`, where `trips` has the ids of the two's trips that haven't ended, in byte order. **Don't show either party that, or the refusal `blocked`.** A new block cuts off every open grant between the two, whichever of them rides: an ended trip's closes, and one that's under way is left `needs_number`. Until their last block is lifted, no call connects them, and a new grant, a reopening or a change of driver that would put or keep them together gets 409 `blocked`. A write that's repeated within a day with its key gets its first reply, even if the block has since been lifted or a trip that it lists is gone, so after a late retry, `GET` the block.
 
+**An idempotency key is dispatch's, whichever of its tokens sends it,** even after a restart has replaced them all. Another request under the same key gets 409 `key_reused`. Older builds kept keys under the token's name, and **their keys are only remembered if it was named `dispatch`.** So if it had another name, don't retry a write from before the upgrade, since it would be done again.
+
 The phone system sends `POST /calls/route` with `{caller, stand_in}`, and gets `{connect_to, caller_id}`. It has to show the callee `caller_id`, and never the caller's own number. `GET /healthz` needs no token.
 
 A refusal is `{error, message}`: 400 for a malformed body, 401 or 403 for the wrong token, 404 `no_grant`, `no_block` or `no_route`, 409 `no_number_free`, `grant_exists`, `block_exists`, `blocked`, `trip_ended` or `trip_not_ended`, or 422 `same_person` or `party_is_stand_in`.
@@ -119,6 +121,7 @@ A refusal is `{error, message}`: 400 for a malformed body, 401 or 403 for the wr
 - The server checks its pool before it answers, and what a refused start prints.
 - Who may call each route, and that it passes on its path and body, the latest state, the time and the operator's settings.
 - A reply's `status`, `closes_at` and HTTP status, unless it's a withdrawal's.
+- A repeated write changes nothing, whichever of dispatch's tokens sends it.
 - A repeated write is refused once its grant is gone. A repeated withdrawal gets its first reply, and leaves a later grant alone.
 - The library's errors and the logs hold no real number.
 - The format of numbers and settings, and which free number is picked.

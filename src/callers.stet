@@ -9,6 +9,10 @@ import server/verbs
 const dispatch_role = 1
 const phone_role = 2
 
+// The store keeps idempotency keys under the caller's id, so all of dispatch's tokens have this
+// one, whatever they're named. Changing it would forget a day's keys.
+const dispatch_id = "dispatch"
+
 pub type Tokens { dispatch: config.Tokens, phone: config.Tokens }
 
 pub fn Tokens.from_settings() -> Tokens {
@@ -21,7 +25,7 @@ pub fn Tokens.from_settings() -> Tokens {
 // A token that's in both lists counts as dispatch's, so it can't be used to learn a real number.
 pub fn Tokens.sign_in(self, request: http.SignInRequest) -> auth.SignIn<Text> {
   if auth.verify_token(request.bearer(), @dispatch) is some(proof) {
-    return auth.by_proof(proof, dispatch_role)
+    return auth.by_proof_lookup(proof, _ => :found(dispatch_id, dispatch_role))
   }
 
   auth.by_proof(auth.verify_token(request.bearer(), @phone), phone_role)

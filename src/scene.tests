@@ -97,16 +97,16 @@ pub fn show_block(id: Str) -> Reply { dispatcher().get("/blocks/{id}") }
 pub fn lift(id: Str) -> Reply { dispatcher().delete("/blocks/{id}") }
 
 // Every kind of write, on one trip and one block, for tests that draw them.
-pub table Write   | method: Str | path: Str           | body: Text {
-  open            | "PUT"       | "/grants/t1"        | parties(ann, dan)
-  open_for_bea    | "PUT"       | "/grants/t1"        | parties(bea, dan)
-  send_dan        | "PUT"       | "/grants/t1/driver" | "\{\"driver\":\"{dan}\"}"
-  send_eli        | "PUT"       | "/grants/t1/driver" | "\{\"driver\":\"{eli}\"}"
-  end             | "POST"      | "/grants/t1/end"    | ""
-  reopen          | "POST"      | "/grants/t1/reopen" | ""
-  withdraw        | "DELETE"    | "/grants/t1"        | ""
-  block           | "PUT"       | "/blocks/b1"        | parties(ann, dan)
-  lift            | "DELETE"    | "/blocks/b1"        | ""
+pub table Write | method: Str | path: Str           | body: Text {
+  open          | "PUT"       | "/grants/t1"        | parties(ann, dan)
+  open_for_bea  | "PUT"       | "/grants/t1"        | parties(bea, dan)
+  send_dan      | "PUT"       | "/grants/t1/driver" | "\{\"driver\":\"{dan}\"}"
+  send_eli      | "PUT"       | "/grants/t1/driver" | "\{\"driver\":\"{eli}\"}"
+  end           | "POST"      | "/grants/t1/end"    | ""
+  reopen        | "POST"      | "/grants/t1/reopen" | ""
+  withdraw      | "DELETE"    | "/grants/t1"        | ""
+  block         | "PUT"       | "/blocks/b1"        | parties(ann, dan)
+  lift          | "DELETE"    | "/blocks/b1"        | ""
 }
 
 pub fn Write.send(self, client: TestClient) -> Reply { client.call(@method, @path, @body) }
