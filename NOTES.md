@@ -20,6 +20,7 @@
 14. Withdrawing a grant never changes another trip's grant, or a block.
 15. Only a withdrawal removes a grant before its retention ends, and never once its trip has ended.
 16. A write that succeeded is never done again when it's repeated within a day with its key, whichever of dispatch's tokens sends it.
+17. Other people's trips opening, ending or reopening never leave me unable to block someone for want of memory, even after a restart.
 
 ## Other rules
 - A person is their phone number, so someone who both rides and drives has one set of stand-ins.
@@ -45,6 +46,7 @@
 - A repeated write to a forgotten or withdrawn trip gets `no_grant`, but may get its first reply once the id has been used again.
 - A repeated withdrawal gets its first reply for a day, and never withdraws a later grant. A request that was refused withdrew nothing, so its repeat is run afresh, like that of any refused write.
 - A repeated write to a block gets its first reply for a day, even if the block has been lifted or a trip that it lists is gone.
+- Want of memory is the last reason for a refusal. A repeat still gets its first reply, and a request that changes nothing only gets 507 if it has a new key to keep.
 - A token that's in both lists counts only as dispatch's.
 - The log calls every one of dispatch's tokens `dispatch`, whatever its name.
 - The service trusts the machine's clock. One that runs ahead ends cooling and retention early, and putting it right doesn't bring them back. Setting it back can make a closed grant show its old stand-in, which works again only if neither party has since been lent it for something else, and never while they're blocked.

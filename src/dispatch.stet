@@ -11,6 +11,7 @@ import ./grant { TripId }
 import ./numbers { RealNumber }
 import ./policy { Policy }
 import ./replies { BlockCommand, Command }
+import ./room
 import ./state { State, database, keeps_grants }
 
 pub fn add_routes(edit router: http.Router<Text>) {
@@ -66,13 +67,18 @@ fn save(by: Dispatch, request: Request, trip: TripId, command: Command) -> Respo
       or (any replies.show failed Error(refusal) { identical(failure, refusal) })
   }
 
+  // A change can't measure memory. But only the change may refuse, since a repeat skips it, and
+  // still has to get its first reply.
+  is_short = room.is_short_for(command)
+  is_keyed = has_idempotency_key(request)
   response = database.write(request, by.caller, (state, tx) => {
     claim if succeeds {
       last replies.carry_out returned reply and identical(result, reply)
     }
 
     claim if fails Error(failure) {
-      any replies.carry_out failed Error(refusal) { identical(failure, refusal) }
+      (any replies.carry_out failed Error(refusal) { identical(failure, refusal) })
+        or (is_short and identical(failure, room.refusal()))
     }
 
     claim command is :withdraw or keeps_grants(old state, state, tx.now)
@@ -82,7 +88,12 @@ fn save(by: Dispatch, request: Request, trip: TripId, command: Command) -> Respo
 
     // Cutting people off may use the store's reserve.
     if command is :change_driver(_) | :end_trip | :withdraw { tx.allow_when_full() }
-    replies.carry_out(edit state, policy, trip, command, tx.now)
+    before = state.grants.get(trip)
+    reply = replies.carry_out(edit state, policy, trip, command, tx.now)
+
+    // A request that changes nothing still takes room for its key.
+    if is_short and (is_keyed or state.grants.get(trip) != before) { fail room.refusal() }
+    reply
   })
 
   // The first reply to an idempotency key may outlast its grant, so refuse it once that's gone.
@@ -92,6 +103,11 @@ fn save(by: Dispatch, request: Request, trip: TripId, command: Command) -> Respo
   }
 
   response
+}
+
+// `database.write` refuses a key that can't be read.
+fn has_idempotency_key(request: Request) -> Bool {
+  (request.header("idempotency-key") is not none) catch _ { true }
 }
 
 type BlockInPath = WithSlashes where BlockId.of(it.text) is not none

@@ -1,8 +1,10 @@
 // What's refused as memory fills. test/full_memory.py fills the real thing.
+import tasks
 import server/scenarios { TestClient, stored_rows }
 import ./gauge { FakeGauge, Gauge, with_gauged_server }
 import ./scene {
-  Write, are_cut_off, block, change_driver, dispatcher, end, granted, refusal, withdraw,
+  Write, ann, are_connected, ask, bea, dan, eli, reopen, show, whole, are_cut_off, block,
+  change_driver, dispatcher, end, granted, refusal, withdraw,
 }
 
 with scenarios, Gauge = FakeGauge {}
@@ -34,8 +36,7 @@ fn fullest_that_saves(write: Write, client: TestClient) -> Int? {
   none
 }
 
-// The same data has been seen to take 5% more of the limit after a restart, and the rest is for the
-// people who are cut off.
+// In percent of the limit. A restart may take some of it, and the rest is for cutting people off.
 const room_to_keep = 7
 
 test "whatever another trip saves, it leaves room to cut people off" {
@@ -55,5 +56,54 @@ test "whatever another trip saves, it leaves room to cut people off" {
     // The trips that were let in can be ended.
     Gauge.set(fullest + 2)
     if write is not :end { expect end("other4").status() == 200 }
+  })
+}
+
+test "new grants and reopenings are refused past 66% of memory, and endings past 69%" {
+  (stage, write, fullest): (Stage, Write, Int) =
+    each((:no_grant, :open, 66), (:ended, :reopen, 66), (:under_way, :end, 69))
+  client = each(dispatcher(), dispatcher().with_header("idempotency-key", "k1"))
+  with_trip(stage, () => {
+    before = stored_rows()
+    for percent in [fullest + 1, 80] {
+      Gauge.set(percent)
+      expect whole(write.send(client))
+        == `507 {"error":"memory","message":"there's no room to save it"}`
+      expect stored_rows() == before
+    }
+
+    Gauge.set(fullest)
+    expect write.send(client).status() < 300
+  })
+}
+
+test "a request that needs no room gets its usual answer when memory is full" {
+  with_gauged_server([], () => {
+    writes: List<Write> = [:open, :end, :reopen]
+    clients = writes.map(write => dispatcher().with_header("idempotency-key", write.name))
+    replies = [0, 1, 2].map(i => writes[i].send(clients[i]))
+    _ = block("b1", bea, eli)
+
+    Gauge.set(each(70, 80))
+    for i, write in writes { expect whole(write.send(clients[i])) == whole(replies[i]) }
+    expect whole(ask("t1", ann, dan)) == whole(show("t1")) and whole(end("t1")) == whole(show("t1"))
+    expect refusal(ask("t1", bea, dan)) == "409 grant_exists"
+    expect refusal(ask("t2", bea, eli)) == "409 blocked"
+    expect refusal(end("t2")) == "404 no_grant" and refusal(reopen("t2")) == "404 no_grant"
+    expect are_connected(ann, dan, replies[0].text_at("stand_in"))
+  })
+}
+
+test "when a block races an opening and an ending for the room that's kept, only it is saved" {
+  with_gauged_server([], () => {
+    stand_in = granted("t1", ann, dan)
+    Gauge.set(70)
+    (opened, ended, blocked) = simulate(only: [], () => {
+      tasks.all(() => ask("t2", bea, eli), () => end("t1"), () => block("b1", ann, dan))
+    })
+
+    expect refusal(opened) == "507 memory" and refusal(ended) == "507 memory"
+    expect whole(blocked) == `201 {"block":"b1","trips":["t1"]}`
+    expect are_cut_off(ann, dan, stand_in)
   })
 }
