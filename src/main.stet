@@ -14,6 +14,7 @@ import ./guarantees
 import ./numbers { StandIn }
 import ./policy { Policy }
 import ./replies
+import ./room
 import ./state { State, database }
 
 // No route makes a reply of its own, so the claims in replies.stet and calls.stet cover what's
@@ -58,6 +59,20 @@ fn check_pool(saved: State, pool: [StandIn], now: Moment) {
   fail settings.invalid("POOL", "entry {index + 1} is a rider's or a driver's own number")
 }
 
+// Replaying a journal can leave its rows taking a fifth more memory than they did, which is more than
+// room.stet keeps. They don't if it has just been compacted, so it's then worth loading again.
+// Returns false, with the store still open, if it couldn't be compacted.
+fn compact_and_close() -> Bool {
+  Log.line("memory is short, so the data will be compacted and loaded again")
+  database.erase_removed_data() catch e {
+    Log.line("couldn't compact the data, so there may be no room to cut people off: {e}")
+    return false
+  }
+
+  database.close()
+  true
+}
+
 // README.md lists the settings.
 fn main() {
   system.private_file_modes()  // so that this machine's other users can't read what it saves
@@ -69,20 +84,26 @@ fn main() {
 
   // Check the settings first, since opening the data may upgrade it, and that can't be undone.
   http_config.validate(host)
-  with saved_state.Store = database.open(store_options) {
-    check_pool(database.state(), policy.pool, Clock.now())
-    cores.each(config.core_count(port), _ => {
-      with settings.Given = settings.give(policy) {
-        http.serve(
-          host,
-          port,
-          http_config,
-          request => tokens.sign_in(request),
-          http.coded_errors,
-          add_routes,
-          store: database.upkeep(),
-        )
-      }
-    })
+  for is_first_load in [true, false] {
+    with saved_state.Store = database.open(store_options) {
+      check_pool(database.state(), policy.pool, Clock.now())
+      if is_first_load and room.is_short_for_new_grants() and compact_and_close() { continue }
+
+      cores.each(config.core_count(port), _ => {
+        with settings.Given = settings.give(policy) {
+          http.serve(
+            host,
+            port,
+            http_config,
+            request => tokens.sign_in(request),
+            http.coded_errors,
+            add_routes,
+            store: database.upkeep(),
+          )
+        }
+      })
+
+      return
+    }
   }
 }

@@ -1,6 +1,8 @@
 // What's refused as memory fills. test/full_memory.py fills the real thing.
 import tasks
-import server/scenarios { TestClient, stored_rows }
+import server/scenarios {
+  TestClient, checkpoint, kill, power_loss, set_disk_fault, start, stored_rows, wait,
+}
 import ./gauge { FakeGauge, Gauge, with_gauged_server }
 import ./scene {
   Write, ann, are_connected, ask, bea, dan, eli, reopen, show, whole, are_cut_off, block,
@@ -105,5 +107,53 @@ test "when a block races an opening and an ending for the room that's kept, only
     expect refusal(opened) == "507 memory" and refusal(ended) == "507 memory"
     expect whole(blocked) == `201 {"block":"b1","trips":["t1"]}`
     expect are_cut_off(ann, dan, stand_in)
+  })
+}
+
+test "a start loads the data a second time just if memory is short" {
+  percent = each(66, 67, 80)
+  with_gauged_server([], () => {
+    stand_in = granted("t1", ann, dan)
+    kill()
+    Gauge.set(percent)
+    since = checkpoint()
+    start([])
+    expect since.log_lines().count(line => line.contains("loaded again")) == Int(percent > 66)
+    expect not since.was_logged("couldn't compact")
+    expect are_connected(ann, dan, stand_in)
+  })
+}
+
+test "a start that's short of memory still routes calls if the disk is full too" {
+  with_gauged_server([], () => {
+    stand_in = granted("t1", ann, dan)
+    kill()
+    Gauge.set(70)
+    set_disk_fault(:full)
+    since = checkpoint()
+    start([])
+    expect since.was_logged("couldn't compact") and are_connected(ann, dan, stand_in)
+
+    set_disk_fault(:ok)
+    wait(5s)
+    expect block("b1", ann, dan).status() == 201
+  })
+}
+
+test "whatever fails in a start that's short of memory, no grant, block or key is lost" {
+  with_gauged_server([], () => {
+    keyed = dispatcher().with_header("idempotency-key", "k1")
+    opened = Write.open.send(keyed)
+    _ = block("b1", bea, eli)
+    kill()
+    Gauge.set(70)
+    simulate(() => start([]))
+    power_loss()
+    start([])
+
+    expect are_connected(ann, dan, opened.text_at("stand_in"))
+    expect whole(Write.open.send(keyed)) == whole(opened)
+    expect refusal(ask("t2", bea, eli)) == "409 blocked"
+    expect block("b2", ann, dan).status() == 201
   })
 }

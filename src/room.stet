@@ -4,17 +4,26 @@ import error
 import runtime
 import ./replies { Command }
 
-// The percentage of the memory limit past which a command saves nothing.
+// These are percentages of the memory limit.
+const new_grants_ceiling = 66
+const endings_ceiling = 69
+
+// Past its ceiling, a command saves nothing.
 table ceiling(command: Command) -> Int? {
-  :open_grant(_, _) or :reopen   => 66
-  :end_trip                      => 69
+  :open_grant(_, _) or :reopen   => new_grants_ceiling
+  :end_trip                      => endings_ceiling
   :change_driver(_) or :withdraw => none
 }
 
 pub fn is_short_for(command: Command) -> Bool {
   claim if command is :change_driver(_) | :withdraw { not result }
 
-  percent = ceiling(command) else return false
+  ceiling(command) is some(percent) and is_past(percent)
+}
+
+pub fn is_short_for_new_grants() -> Bool { is_past(new_grants_ceiling) }
+
+fn is_past(percent: Int) -> Bool {
   limit = runtime.read(:memory_limit) else return false
   runtime.read(:memory_long_lived) is some(used) and used * 100 > limit * percent
 }
