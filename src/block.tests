@@ -344,3 +344,56 @@ test "someone whose number has left the pool can be blocked while a grant still 
     expect_pool_refused([blue, red], entry: 2)
   })
 }
+
+// Leaves the trip under way with no number, and returns the one that it had.
+fn block_and_lift(trip: Str, rider: Str, driver: Str) -> Text {
+  stand_in = granted(trip, rider, driver)
+  expect block(trip, rider, driver).status() == 201 and lift(trip).status() == 200
+  stand_in
+}
+
+test "a reopening gets the number that a block took, and leaves the other free" {
+  with_server([], () => {
+    _ = block_and_lift("t1", ann, dan)
+    _ = end("t1")
+    start(["POOL={red},{blue}"])
+    reopened = reopen("t1")
+    expect reopened.text_at("status") == "reopened" and reopened.text_at("stand_in") == red
+    expect are_connected(ann, dan, red)
+    expect granted("t2", ann, eli) == blue
+  })
+}
+
+test "among 30 numbers, 40 pairs each get back the one that a block took, even once it has cooled" {
+  set_time_limit(120s)
+  pool = List.filled_by(30, n => "+14155550{900 + n}")
+  periods: List<Text> = each([], ["LINGER=0s", "COOLING=1s"])
+  has_ended = each(true, false)
+  with_server(["POOL={pool.join(",")}"] + periods, () => {
+    taken = List.filled_by(40, n => block_and_lift("t{n}", "+4410{n}", "+4420{n}"))
+    if has_ended {
+      for n in 0..40 { _ = end("t{n}") }
+    }
+
+    wait(3s)
+    for n, stand_in in taken {
+      reply = if has_ended { reopen("t{n}") } else { change_driver("t{n}", "+4420{n}") }
+      expect reply.text_at("status") == if has_ended { "reopened" } else { "active" }
+      expect reply.text_at("stand_in") == stand_in
+    }
+  })
+}
+
+test "a reopening doesn't take the number that a block took back from a later trip" {
+  with_server(["COOLING=1s"], () => {
+    _ = block_and_lift("t1", ann, dan)
+    _ = end("t1")
+    wait(2s)
+    expect granted("t2", ann, eli) == red
+    expect refusal(reopen("t1")) == "409 no_number_free"
+
+    start(["POOL={red},{blue}"])
+    expect reopen("t1").text_at("stand_in") == blue
+    expect reached(ann, red) == eli and reached(dan, red) is none
+  })
+}
