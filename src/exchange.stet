@@ -4,7 +4,7 @@ import ./grant { Ending, Grant, TripId, hides }
 import ./lease { Lease }
 import ./numbers { RealNumber, StandIn, is_same_pair }
 import ./policy { Policy }
-import ./state { State }
+import ./state { State, is_busy }
 
 pub type Refusal =
   | same_person
@@ -483,15 +483,9 @@ spec fn has_run_out(
   }
 }
 
-spec fn is_busy(found: Lease?, trip: TripId, other: RealNumber, now: Moment) -> Bool {
-  found is some(held)
-    and (held.trip != trip or held.callee != other)
-    and not (held.free_at is some(time) and time <= now)
-}
-
 // Prefers the number that the grant last had, since that's in both parties' call histories.
 fn pick(state: State, pool: [StandIn], trip: TripId, grant: Grant, now: Moment) -> StandIn? {
-  if grant.stand_in is some(last) and pool.has(last) and suits(state, trip, grant, last, now) {
+  if grant.last_stand_in() is some(last) and pool.has(last) and suits(state, trip, grant, last, now) {
     return last
   }
 

@@ -26,6 +26,9 @@ pub fn hides(stand_in: StandIn, rider: RealNumber, driver: RealNumber) -> Bool {
   not rider.is_same_as(stand_in) and not driver.is_same_as(stand_in)
 }
 
+// The number that this rider and this driver last had on the trip, which is in their call histories.
+pub fn Grant.last_stand_in(self) -> StandIn? { @stand_in }
+
 pub fn Grant.is_open(self, now: Moment) -> Bool {
   ending = @ending else return true
   now < ending.closes_at

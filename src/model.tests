@@ -58,6 +58,7 @@ data Conversation {
   rider: Person,
   driver: Person,
   stand_in: Text? = none,
+  last_shown: Text? = none,  // the number in the two's call histories
   ending: Ending? = none,
   cools_at: Int? = none,
   forget_at: Int? = none,
@@ -156,6 +157,16 @@ fn chosen(reply: Reply, free: [Text]) -> Text {
   reply.text_at("stand_in")
 }
 
+// Two people who have had a number on this trip get it back if it's free, however they lost it.
+fn Conversation.chosen_again(self, reply: Reply, free: [Text]) -> Text {
+  if @last_shown is some(last) and free.has(last) { expect reply.text_at("stand_in") == last }
+  chosen(reply, free)
+}
+
+fn Conversation.on(self, stand_in: Text) -> Conversation {
+  Conversation { ..self, stand_in, last_shown: stand_in }
+}
+
 // Returns the reply's `closes_at`, which has to be this many hours after the request was served.
 fn closing_time(reply: Reply, sent_at: Int, hours: Int) -> Text {
   shown = reply.text_at("closes_at")
@@ -200,7 +211,7 @@ fn Model.ask(edit self, trip: Trip, rider: Person, driver: Person) {
   wanted = Conversation { trip, rider, driver }
   free = @free_numbers(wanted)
   if free.is_empty() { return expect_refusal(reply, "409 no_number_free") }
-  @begin(Conversation { ..wanted, stand_in: chosen(reply, free) })
+  @begin(wanted.on(chosen(reply, free)))
   @expect_grant(reply, 201, trip)
 }
 
@@ -216,8 +227,9 @@ fn Model.change(edit self, trip: Trip, driver: Person) {
   if @are_blocked(known.rider, driver) { return expect_refusal(reply, "409 blocked") }
   if known.driver != driver or known.stand_in is none {
     var wanted = Conversation { trip, rider: known.rider, driver }
+    if known.driver == driver { wanted.last_shown = known.last_shown }
     free = @free_numbers(wanted)
-    if not free.is_empty() { wanted.stand_in = chosen(reply, free) }
+    if not free.is_empty() { wanted = wanted.on(wanted.chosen_again(reply, free)) }
     @past.push(Conversation { ..known, cools_at: @now + @periods.cooling })
     @begin(wanted)
   }
@@ -245,8 +257,7 @@ fn Model.reopen(edit self, trip: Trip) {
   if @are_blocked(known.rider, known.driver) { return expect_refusal(reply, "409 blocked") }
   free = @free_numbers(known)
   if free.is_empty() { return expect_refusal(reply, "409 no_number_free") }
-  stand_in = chosen(reply, free)
-  if known.stand_in is some(last) and free.has(last) { expect stand_in == last }
+  stand_in = known.chosen_again(reply, free)
 
   var ending = Ending { ..ended, is_reopened: true }
   if ended.closes_at <= @now + @periods.reopen_for {
@@ -256,7 +267,7 @@ fn Model.reopen(edit self, trip: Trip) {
 
   cools_at = if known.is_closed(@now) { known.cools_at } else { @now + @periods.cooling }
   @past.push(Conversation { ..known, cools_at })
-  @begin(@ended(Conversation { ..known, stand_in }, ending))
+  @begin(@ended(known.on(stand_in), ending))
   @expect_grant(reply, 200, trip)
 }
 
@@ -497,4 +508,35 @@ test "the server agrees with the model on what follows a withdrawal" {
   }
 
   agrees_with_model(actions)
+}
+
+// Generated actions seldom lift a block and come back to its trip with both numbers free.
+test "the server agrees with the model on which number follows a lifted block" {
+  set_time_limit(120s)
+  var actions: List<Action> = [:pass(3), :block(:other, :b, :c), :lift(:other)]
+  between: List<Action> = each(
+    [:crash],
+    [:pass(3)],
+    [:block(:other, :c, :b), :lift(:other)],
+    [
+      :restart(each(:only_red, :only_blue), :usual, 0),
+      :change(:second, :c),
+      :restart(:both, :usual, 0),
+    ],
+    [:change(:second, :d), :change(:second, :c)],
+
+    // The driver's numbers are both in use when he's first sent again.
+    [
+      :pass(3),
+      :ask(:first, :a, :c),
+      :ask(:third, :d, :c),
+      :change(:second, :c),
+      :withdraw(:first),
+      :withdraw(:third),
+      :pass(2),
+    ],
+  )
+
+  again: List<Action> = each([:change(:second, :c)], [:end(:second), :reopen(:second)])
+  agrees_with_model(actions + between + again)
 }

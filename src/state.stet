@@ -5,7 +5,7 @@ import server/jobs
 import server/saved_state { Tx }
 import server/store
 import ./block { Block }
-import ./grant { Grant, TripId }
+import ./grant { Grant, TripId, hides }
 import ./lease { Lease }
 import ./numbers { RealNumber, StandIn, is_same_pair }
 import ./policy { Period, Policy }
@@ -331,6 +331,19 @@ spec fn is_cut_short(was: Grant, grant: Grant) -> Bool {
     or (was.driver == grant.driver and was.stand_in is not none and grant.stand_in is none)
 }
 
+// The number is neither party's own, and isn't in use or cooling for another conversation of theirs.
+spec fn State.is_free_for(self, trip: Text, grant: Grant, stand_in: StandIn, now: Moment) -> Bool {
+  hides(stand_in, grant.rider, grant.driver)
+    and not is_busy(@lease(grant.rider, stand_in), trip, grant.driver, now)
+    and not is_busy(@lease(grant.driver, stand_in), trip, grant.rider, now)
+}
+
+pub spec fn is_busy(found: Lease?, trip: Text, other: RealNumber, now: Moment) -> Bool {
+  found is some(held)
+    and (held.trip != trip or held.callee != other)
+    and not (held.free_at is some(time) and time <= now)
+}
+
 pub spec fn State.grant_using(self, caller: RealNumber, stand_in: StandIn, held: Lease) -> Grant? {
   grant = @grants.row(held.trip) else return none
   is_between = (grant.rider == caller and grant.driver == held.callee)
@@ -385,6 +398,19 @@ pub State is saved_state.Stored {
             and after.grants.row(trip) is some(grant)
             and is_cut_short(was, grant) {
           after.has_block(was.rider, was.driver)
+        }
+      }
+
+      // While a grant keeps its driver, the number in the two's call histories isn't forgotten, and
+      // they only get another if that one has left the pool or isn't free.
+      proved require every trip: Text {
+        if before.kept_grant(trip, tx.now) is some(was)
+            and after.grants.row(trip) is some(grant)
+            and grant.driver == was.driver
+            and was.last_stand_in() is some(last)
+            and grant.last_stand_in() != last {
+          grant.stand_in is not none
+            and not (policy.pool.has(last) and before.is_free_for(trip, was, last, tx.now))
         }
       }
 
