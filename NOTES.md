@@ -32,6 +32,7 @@
 - The default periods are those in README.md.
 - A number starts to cool when it stops working: when its grant closes or is withdrawn, when the driver is replaced, when a block takes it away, or when a reopening moves its grant to another number while it's open.
 - The same two people on the same trip are one conversation. They may get its number back while it cools, on a reopening, when a replaced driver returns, when the driver is sent again after a block, or when a forgotten or withdrawn trip's id is used for them again.
+- A reopening, or the same driver sent again, gets the number that a block took, if that's still in `POOL` and free for both, even after it has cooled. If the driver has been changed since, or an older build took the number, it gets any free one.
 - A grant stays open until dispatch ends its trip or withdraws it, however long that takes.
 - Ending a trip again changes nothing, even once it has been reopened. Reopening again extends the time.
 - Asking for a grant again returns it as it is, even if it has closed. After a change of driver, the request has to name the new one.

@@ -33,7 +33,7 @@ The server won't start if `POOL` has the number of someone it still knows: the r
 
 Grants are kept in memory, where a GB holds about 1.7 million trips, or 650,000 while their idempotency keys last. Once it's full, new grants get 507, but calls are still routed, and a reserve lets drivers be changed, trips be ended, grants be withdrawn and blocks be made.
 
-A build from before there were blocks won't start on data that has had one.
+An older build may refuse to start on data that has had a block.
 
 ## API
 
@@ -58,7 +58,7 @@ A withdrawn trip's id can be used again at once, with a new key. **Its stand-in 
 |-|-|-|
 | `PUT /blocks/:block` | `{rider, driver}` | Blocks the two (201), or returns the block that they already have under this id, in either order (200) |
 | `GET /blocks/:block` | | Shows the block |
-| `DELETE /blocks/:block` | | Lifts the block and forgets it. That connects nobody, so send the driver again or reopen the grant |
+| `DELETE /blocks/:block` | | Lifts the block and forgets it. That connects nobody, so send the driver again or reopen the grant. Either gets the number that the block took, if that's still in `POOL` and free for both |
 
 Each returns `{block, trips}`, where `trips` has the ids of the two's trips that haven't ended, in byte order. **Don't show either party that, or the refusal `blocked`.** A new block cuts off every open grant between the two, whichever of them rides: an ended trip's closes, and one that's under way is left `needs_number`. Until their last block is lifted, no call connects them, and a new grant, a reopening or a change of driver that would put or keep them together gets 409 `blocked`. A write that's repeated within a day with its key gets its first reply, even if the block has since been lifted or a trip that it lists is gone, so after a late retry, `GET` the block.
 
@@ -77,6 +77,7 @@ A refusal is `{error, message}`: 400 for a malformed body, 401 or 403 for the wr
 - An open grant's stand-in works in both directions.
 - A number is free again for its two people exactly `COOLING` after it stops working. Until then, only the same two can get it back, under the same trip id. It stops when its grant closes or is withdrawn, its driver is replaced, a block takes it away or a reopening moves its open grant to another. Only a trip that's under way holds one with no end.
 - Only a block or a withdrawal closes a grant early. Only a block or a change of driver leaves an open grant with no number.
+- While a grant keeps its driver, it only gets another number if its last one has left `POOL` or isn't free for both. That includes one that a block took, unless an older build made the block.
 - A grant keeps its rider. Once its trip has ended, it isn't removed before the saved end of its retention, and can't be reopened after that.
 
 **Proved of the pool:**

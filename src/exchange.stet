@@ -150,9 +150,12 @@ pub fn change_driver(
   var grant = grant_between(current.rider, driver)
   if driver != current.driver and policy.lends(driver) { fail Refusal.party_is_stand_in }
   if state.are_blocked(current.rider, driver) { fail Refusal.blocked }
-  if current.driver == driver and current.stand_in is not none { return current }
+  if current.driver == driver {
+    if current.stand_in is not none { return current }
+    grant = current
+  }
 
-  grant.stand_in = pick(state, policy.pool, trip, grant, now)
+  if pick(state, policy.pool, trip, grant, now) is some(stand_in) { grant.give(stand_in) }
   lease_to_both(edit state, trip, current, free_at: now + policy.cooling)
   save(edit state, policy, trip, grant)
   grant
@@ -227,7 +230,7 @@ pub fn reopen(edit state: State, policy: Policy, trip: TripId, now: Moment) -> G
     end_leases(edit state, trip, grant, free_at: now + policy.cooling)
   }
 
-  grant.stand_in = stand_in
+  grant.give(stand_in)
   closes_at = max(ending.closes_at, now + policy.reopen_for)
   grant.ending = ending_at(policy, closes_at, is_reopened: true)
   save(edit state, policy, trip, grant)
@@ -342,8 +345,8 @@ fn cut_off_all(edit state: State, policy: Policy, trips: [Text], now: Moment) {
   }
 }
 
-// An ended trip's grant closes, and keeps its number for a reopening to prefer. One that's under
-// way stays open without a number.
+// An ended trip's grant closes, and one that's under way stays open without a number. Either
+// remembers its number, for `pick` to prefer.
 fn cut_off(edit state: State, policy: Policy, trip: TripId, now: Moment) {
   var grant = state.grants.get(trip) else panic("a trip in the index has a row")
   if not grant.is_open(now) or (grant.ending is none and grant.stand_in is none) { return }
@@ -352,7 +355,7 @@ fn cut_off(edit state: State, policy: Policy, trip: TripId, now: Moment) {
   if grant.ending is some(ending) {
     grant.ending = ending_at(policy, now, ending.is_reopened)
   } else {
-    grant.stand_in = none
+    grant.taken_by_block = grant.stand_in.take()
   }
 
   state.grants.put(trip, grant)
@@ -424,6 +427,7 @@ spec fn is_cut_off(before: Grant?, after: Grant?, policy: Policy, now: Moment) -
   was = before else return after is none
   grant = after else return false
   if grant.rider != was.rider or grant.driver != was.driver { return false }
+  if grant.last_stand_in() != was.last_stand_in() { return false }
   ended = was.ending else return grant.ending is none and grant.stand_in is none
   if ended.closes_at <= now { return grant == was }
   grant.stand_in == was.stand_in
@@ -485,7 +489,9 @@ spec fn has_run_out(
 
 // Prefers the number that the grant last had, since that's in both parties' call histories.
 fn pick(state: State, pool: [StandIn], trip: TripId, grant: Grant, now: Moment) -> StandIn? {
-  if grant.last_stand_in() is some(last) and pool.has(last) and suits(state, trip, grant, last, now) {
+  if grant.last_stand_in() is some(last)
+      and pool.has(last)
+      and suits(state, trip, grant, last, now) {
     return last
   }
 

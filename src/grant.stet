@@ -8,13 +8,15 @@ pub type TripId = Text where 1 <= it.size <= 200
 pub data Ending { closes_at: Moment, forget_at: Moment, is_reopened: Bool }
   where closes_at <= forget_at
 
-// `stand_in` is none if the pool had run out when the driver changed. `ending` is none until the
-// trip ends.
+// `stand_in` is none if the pool had run out when the driver changed, or if a block has taken it.
+// It's then in `taken_by_block`, until the grant gets a number or another driver. `ending` is none
+// until the trip ends.
 pub data Grant {
   rider: RealNumber,
   driver: RealNumber,
   stand_in: StandIn? = none,
   ending: Ending? = none,
+  taken_by_block: StandIn? = none,
 }
   where rider != driver
     and (if stand_in is some(number) { hides(number, rider, driver) } else { true })
@@ -26,8 +28,20 @@ pub fn hides(stand_in: StandIn, rider: RealNumber, driver: RealNumber) -> Bool {
   not rider.is_same_as(stand_in) and not driver.is_same_as(stand_in)
 }
 
-// The number that this rider and this driver last had on the trip, which is in their call histories.
-pub fn Grant.last_stand_in(self) -> StandIn? { @stand_in }
+// The number that this rider and this driver last had on the trip, which is in their call
+// histories.
+pub fn Grant.last_stand_in(self) -> StandIn? {
+  claim @stand_in is none or result == @stand_in
+
+  @stand_in else @taken_by_block
+}
+
+pub fn Grant.give(edit self, stand_in: StandIn) {
+  require hides(stand_in, @rider, @driver)
+
+  @stand_in = stand_in
+  @taken_by_block = none
+}
 
 pub fn Grant.is_open(self, now: Moment) -> Bool {
   ending = @ending else return true

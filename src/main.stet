@@ -59,8 +59,8 @@ fn check_pool(saved: State, pool: [StandIn], now: Moment) {
   fail settings.invalid("POOL", "entry {index + 1} is a rider's or a driver's own number")
 }
 
-// Replaying a journal can leave its rows taking a fifth more memory than they did, which is more than
-// room.stet keeps. They don't if it has just been compacted, so it's then worth loading again.
+// Replaying a journal can leave its rows taking a fifth more memory than they did, which is more
+// than room.stet keeps. They don't if it has just been compacted, so it's then worth loading again.
 // Returns false, with the store still open, if it couldn't be compacted.
 fn compact_and_close() -> Bool {
   Log.line("memory is short, so the data will be compacted and loaded again")

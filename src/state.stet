@@ -331,7 +331,8 @@ spec fn is_cut_short(was: Grant, grant: Grant) -> Bool {
     or (was.driver == grant.driver and was.stand_in is not none and grant.stand_in is none)
 }
 
-// The number is neither party's own, and isn't in use or cooling for another conversation of theirs.
+// The number is neither party's own, and isn't in use or cooling for another conversation of
+// theirs.
 spec fn State.is_free_for(self, trip: Text, grant: Grant, stand_in: StandIn, now: Moment) -> Bool {
   hides(stand_in, grant.rider, grant.driver)
     and not is_busy(@lease(grant.rider, stand_in), trip, grant.driver, now)
