@@ -1,5 +1,6 @@
 // A scene has no memory limit, so this runs the server on a gauge that the test sets.
 import net
+import runtime
 import server/scenarios
 import ./main
 import ./scene { usual_settings }
@@ -14,6 +15,12 @@ pub shared type FakeGauge { pub in_use: Int = 0 }
 pub FakeGauge is Gauge {
   fn set(edit self, percent: Int) { @in_use = percent }
   fn percent(self) -> Int { @in_use }
+}
+
+// Whether to keep a long reply is the one thing that the store decides without reading the gauge.
+pub fn fill_half_of_memory() {
+  Gauge.set(55)
+  runtime.simulate_memory_shortage(true)
 }
 
 data GaugedMemory {}

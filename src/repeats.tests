@@ -1,26 +1,22 @@
 // Dispatch repeats a write with its idempotency key.
 import server/scenarios { Reply, TestClient, kill, start, stored_rows }
-import ./main
+import ./gauge { FakeGauge, Gauge, fill_half_of_memory, with_gauged_server }
 import ./scene {
-  Write, ann, ask, bea, bearer, blue, dan, dispatch_token, parties, phone_system, phone_token,
-  reached, red, refusal, show, show_block, usual_settings, whole,
+  Write, granted, eli, ann, ask, bea, bearer, blue, dan, dispatch_token, parties, phone_system,
+  phone_token, reached, red, refusal, show, show_block, whole,
 }
 
-with scenarios
+with scenarios, Gauge = FakeGauge {}
 
 // The helpers in scene.tests send `dispatch_token`, and never this.
 const other_token = "dispatch's-other-token"
-
-fn with_server(settings: [Text], steps: fn()) {
-  scenarios.run(main.main, settings: usual_settings + settings, steps)
-}
 
 fn keyed(token: Str, key: Str) -> TestClient {
   bearer("dispatch", token).with_header("idempotency-key", key)
 }
 
 test "a repeat with dispatch's other token neither withdraws a grant nor brings a stranger back" {
-  with_server(["DISPATCH_TOKENS=a:{other_token},b:{dispatch_token}"], () => {
+  with_gauged_server(["DISPATCH_TOKENS=a:{other_token},b:{dispatch_token}"], () => {
     mistyped = keyed(other_token, "k1").put("/grants/t1", parties(bea, dan))
     withdrawn = keyed(other_token, "k2").delete("/grants/t1")
     corrected = keyed(other_token, "k3").put("/grants/t1", parties(ann, dan))
@@ -39,17 +35,21 @@ test "a repeat with dispatch's other token neither withdraws a grant nor brings 
 
 test "the phone system can't repeat dispatch's write, whatever its token is named" {
   name = each("phones", "a", "dispatch")
-  with_server(["DISPATCH_TOKENS=a:{dispatch_token}", "PHONE_TOKENS={name}:{phone_token}"], () => {
-    opened = keyed(dispatch_token, "k3").put("/grants/t1", parties(ann, dan))
-    repeat = phone_system().with_header("idempotency-key", "k3")
-    expect refusal(repeat.put("/grants/t1", parties(ann, dan))) == "403 forbidden"
-    expect reached(ann, opened.text_at("stand_in")) == dan
-    expect whole(keyed(dispatch_token, "k3").put("/grants/t1", parties(ann, dan))) == whole(opened)
-  })
+  with_gauged_server(
+    ["DISPATCH_TOKENS=a:{dispatch_token}", "PHONE_TOKENS={name}:{phone_token}"],
+    () => {
+      opened = keyed(dispatch_token, "k3").put("/grants/t1", parties(ann, dan))
+      repeat = phone_system().with_header("idempotency-key", "k3")
+      expect refusal(repeat.put("/grants/t1", parties(ann, dan))) == "403 forbidden"
+      expect reached(ann, opened.text_at("stand_in")) == dan
+      expect whole(keyed(dispatch_token, "k3").put("/grants/t1", parties(ann, dan)))
+        == whole(opened)
+    },
+  )
 }
 
 test "a lifting that's repeated after every token was replaced leaves a later block alone" {
-  with_server(["POOL={red}", "DISPATCH_TOKENS=a:{other_token}"], () => {
+  with_gauged_server(["POOL={red}", "DISPATCH_TOKENS=a:{other_token}"], () => {
     expect keyed(other_token, "k1").put("/blocks/b1", parties(ann, dan)).status() == 201
     lifted = keyed(other_token, "k2").delete("/blocks/b1")
     expect keyed(other_token, "k3").put("/blocks/b1", parties(ann, dan)).status() == 201
@@ -60,6 +60,33 @@ test "a lifting that's repeated after every token was replaced leaves a later bl
     expect whole(keyed(dispatch_token, "k2").delete("/blocks/b1")) == whole(lifted)
     expect show_block("b1").status() == 200
     expect refusal(ask("t1", ann, dan)) == "409 blocked"
+  })
+}
+
+const large_pool = "POOL={List.filled_by(30, n => "+14155550{900 + n}").join(",")}"
+
+// Once memory is half full, the store keeps no reply that's as long as a block's then is.
+fn add_trips_with_long_ids() {
+  for n in 0..10 { _ = granted("{n}".repeat(200), ann, dan) }
+}
+
+test "a repeated write to a block whose reply wasn't kept is answered as showing it is" {
+  with_gauged_server([large_pool], () => {
+    add_trips_with_long_ids()
+    fill_half_of_memory()
+    (making, lifting) = (keyed(dispatch_token, "k1"), keyed(dispatch_token, "k2"))
+    made = Write.block.send(making)
+    expect made.status() == 201 and made.int_at("trips.size") == 10
+    expect whole(Write.block.send(making)) == "200 {made.body}"
+
+    expect whole(Write.lift.send(lifting)) == "200 {made.body}"
+    for reply in [Write.block.send(making), Write.lift.send(lifting), show_block("b1")] {
+      expect refusal(reply) == "404 no_block"
+    }
+
+    // Its key is still no use for another request.
+    expect refusal(making.put("/blocks/b1", parties(bea, eli))) == "409 key_reused"
+    expect refusal(lifting.delete("/blocks/b2")) == "409 key_reused"
   })
 }
 
@@ -89,7 +116,7 @@ fn Done.expect_repeat_changes_nothing(self, token: Str) {
 
 test "no write that succeeded is done again, whichever token repeats it" (steps: Steps) {
   set_time_limit(120s)
-  with_server([tokens_setting(0)], () => {
+  with_gauged_server([tokens_setting(0)], () => {
     var generation = 0, done = List<Done>()
     for i, step in [Step.write(:open)] + steps {
       match step {
