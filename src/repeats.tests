@@ -90,10 +90,10 @@ test "a repeated write to a block whose reply wasn't kept is answered as showing
   })
 }
 
-type Step = write(Write) | replace_tokens
+type Step = write(Write) | replace_tokens | fill_half_of_memory
 type Steps = List<Step> where it.size <= 12
 
-data Done { write: Write, key: Text, reply: Reply }
+data Done { write: Write, key: Text, reply: Reply, was_half_full: Bool }
 
 // Dispatch has two tokens at a time, and no two ever have the same name.
 fn tokens(generation: Int) -> List<Text> {
@@ -109,25 +109,37 @@ fn Done.expect_repeat_changes_nothing(self, token: Str) {
   repeat = @write.send(keyed(token, @key))
   expect stored_rows() == before
 
-  shown = bearer("dispatch", token).get("/grants/t1")
-  is_grant_gone = @write is not :withdraw | :block | :lift and shown.status() == 404
-  expect whole(repeat) == whole(if is_grant_gone { shown } else { @reply })
+  shown = bearer("dispatch", token)
+    .get(if @write is :block | :lift { "/blocks/b1" } else { "/grants/t1" })
+  gets_first_reply = match @write {
+    :block | :lift => not @was_half_full
+    :withdraw => true
+    else => shown.status() == 200
+  }
+
+  expect whole(repeat) == whole(if gets_first_reply { @reply } else { shown })
 }
 
 test "no write that succeeded is done again, whichever token repeats it" (steps: Steps) {
   set_time_limit(120s)
-  with_gauged_server([tokens_setting(0)], () => {
-    var generation = 0, done = List<Done>()
+  with_gauged_server([large_pool], () => {
+    add_trips_with_long_ids()
+    start([tokens_setting(0)])
+    var generation = 0, was_half_full = false, done = List<Done>()
     for i, step in [Step.write(:open)] + steps {
       match step {
         :write(write) => {
           reply = write.send(keyed(tokens(generation)[i % 2], "k{i}"))
-          if reply.status() < 300 { done.push(Done { write, key: "k{i}", reply }) }
+          if reply.status() < 300 { done.push(Done { write, key: "k{i}", reply, was_half_full }) }
         }
         :replace_tokens => {
           generation += 1
           kill()
           start([tokens_setting(generation)])
+        }
+        :fill_half_of_memory => {
+          fill_half_of_memory()
+          was_half_full = true
         }
       }
 
