@@ -46,7 +46,7 @@
 - From the moment that a grant is withdrawn, every route treats the trip as having no grant, so its id can be used again at once, and no block lists it.
 - A repeated write to a forgotten or withdrawn trip gets `no_grant`, but may get its first reply once the id has been used again.
 - A repeated withdrawal gets its first reply for a day, and never withdraws a later grant. A request that was refused withdrew nothing, so its repeat is run afresh, like that of any refused write.
-- A repeated write to a block gets its first reply for a day, even if the block has been lifted or a trip that it lists is gone.
+- A repeated write to a block gets its first reply for a day, even if the block has been lifted or a trip that it lists is gone. If there was no room to keep that reply, it changes nothing, and is answered as showing the block would be.
 - Want of memory is the last reason for a refusal. A repeat still gets its first reply, and a request that changes nothing only gets 507 if it has a new key to keep.
 - A token that's in both lists counts only as dispatch's.
 - The log calls every one of dispatch's tokens `dispatch`, whatever its name.

@@ -60,7 +60,7 @@ A withdrawn trip's id can be used again at once, with a new key. **Its stand-in 
 | `GET /blocks/:block` | | Shows the block |
 | `DELETE /blocks/:block` | | Lifts the block and forgets it. That connects nobody, so send the driver again or reopen the grant. Either gets the number that the block took, if that's still in `POOL` and free for both |
 
-Each returns `{block, trips}`, where `trips` has the ids of the two's trips that haven't ended, in byte order. **Don't show either party that, or the refusal `blocked`.** A new block cuts off every open grant between the two, whichever of them rides: an ended trip's closes, and one that's under way is left `needs_number`. Until their last block is lifted, no call connects them, and a new grant, a reopening or a change of driver that would put or keep them together gets 409 `blocked`. A write that's repeated within a day with its key gets its first reply, even if the block has since been lifted or a trip that it lists is gone, so after a late retry, `GET` the block.
+Each returns `{block, trips}`, where `trips` has the ids of the two's trips that haven't ended, in byte order. **Don't show either party that, or the refusal `blocked`.** A new block cuts off every open grant between the two, whichever of them rides: an ended trip's closes, and one that's under way is left `needs_number`. Until their last block is lifted, no call connects them, and a new grant, a reopening or a change of driver that would put or keep them together gets 409 `blocked`. A write that's repeated within a day with its key gets its first reply, even if the block has since been lifted or a trip that it lists is gone, so after a late retry, `GET` the block. **There's no room to keep a first reply of over 2,000 bytes once memory is half full,** or ever one of over 1 MiB. Its repeat then changes nothing, and is answered as `GET` would be: 200 with the block that the id has now, or 404 `no_block`.
 
 **An idempotency key is dispatch's, whichever of its tokens sends it,** even after a restart has replaced them all. Another request under the same key gets 409 `key_reused`. Older builds kept keys under the token's name, and **their keys are only remembered if it was named `dispatch`.** So if it had another name, don't retry a write from before the upgrade, since it would be done again.
 

@@ -130,7 +130,8 @@ fn lift_block(by: Dispatch, request: Request, block: BlockInPath) -> Response {
 
 fn save_block(by: Dispatch, request: Request, id: BlockId, command: BlockCommand) -> Response {
   claim if fails Error(failure) {
-    any Database<State>.write failed Error(refusal) { identical(failure, refusal) }
+    (any Database<State>.write failed Error(refusal) { identical(failure, refusal) })
+      or (any replies.show_block failed Error(refusal) { identical(failure, refusal) })
   }
 
   database.write(request, by.caller, (state, tx) => {
@@ -147,5 +148,8 @@ fn save_block(by: Dispatch, request: Request, id: BlockId, command: BlockCommand
     // Cutting people off may use the store's reserve.
     if command is :make(_, _) { tx.allow_when_full() }
     replies.carry_out_on_block(edit state, settings.Given<Policy>.get(), id, command, tx.now)
-  })
+  }) catch Error { cause: :already_done, .. } {
+    // It's a repeat, but its first reply listed too many trips for the store to keep.
+    replies.show_block(database.state(), id)
+  }
 }
