@@ -26,12 +26,21 @@ Once it prints `ready`, open a grant, route the rider's call, and end the trip:
 | `REOPEN_FOR` | `24h` | How long a grant stays open for lost property |
 | `RETENTION` | `90d` | How long a closed grant is kept, and so can be reopened |
 | `HOST`, `PORT`, `DATA` | `127.0.0.1`, `8080`, `data` | Where it listens, and the folder for its data, which holds real numbers |
+| `DATA_THERE` | not set | With `1`, it won't start unless `DATA` already has its data |
 
 The pool needs more numbers than a driver and a rider together use in one cooling period.
 
 The server won't start if `POOL` has the number of someone it still knows: the rider or driver of a grant that isn't past `RETENTION`, either person of a block, or anyone for whom a stand-in is still cooling. It exits with status 2, and names the first such number as `entry N`, counting from 1. **It can't recognize someone it has never met or has forgotten,** and would lend their number like any other, so check `POOL` yourself too. Once a number has left `POOL` its owner may join a trip or a block, but the grants that already had it go on showing it until they close or move, perhaps to the owner's own rider.
 
 Grants are kept in memory, where a GB holds about 1.7 million trips, or 650,000 while their idempotency keys last. Once it's full, new grants get 507, but calls are still routed, and a reserve lets drivers be changed, trips be ended, grants be withdrawn and blocks be made.
+
+### Keeping the data
+
+**If the data is lost, so is every block, grant, cooling number and idempotency key.** Blocked people can then be given a grant, calls on open grants lead nowhere, a number can be lent for a new conversation before it has cooled, and a retried write is done again.
+
+The server can't tell a first start from a start in the wrong folder, and begins with no data in both. So give `DATA` as a full path, and **set `DATA_THERE=1` after the first start.** If the folder has no data, it then exits with status 2 and an error that names `DATA_THERE`.
+
+To back the data up, stop the server with SIGTERM, wait for it to exit, copy the whole folder with `cp -a "$DATA" backup`, and start it again. A copy that's made while it runs may not open. Keep the copy on another machine, and as private as the folder, since it holds real numbers. To restore it, stop the server and start it with `DATA` naming a copy of the backup. Whatever was saved after the backup is lost or undone, so make the later blocks, changes of driver, withdrawals and endings again before the phone system uses it.
 
 An older build may refuse to start on data that has had a block.
 
@@ -130,5 +139,6 @@ A refusal is `{error, message}`: 400 for a malformed body, 401 or 403 for the wr
 - People can be cut off or blocked, and grants withdrawn, when memory has just filled up.
 - Blocks apply to older data, and don't slow as other people's grants pile up.
 - Saved grants, withdrawals and blocks survive crashes and races.
+- `DATA_THERE=1` refuses a start with no data, and a stopped server's folder can be copied and used.
 
 The tests also compare the whole server's replies with a plain model of the spec, across restarts that change `POOL` and the periods.
