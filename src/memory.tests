@@ -61,9 +61,9 @@ test "whatever another trip saves, it leaves room to cut people off" {
   })
 }
 
-test "new grants and reopenings are refused past 66% of memory, and endings past 69%" {
+test "new grants and reopenings are refused past 67% of memory, and endings past 70%" {
   (stage, write, fullest): (Stage, Write, Int) =
-    each((:no_grant, :open, 66), (:ended, :reopen, 66), (:under_way, :end, 69))
+    each((:no_grant, :open, 67), (:ended, :reopen, 67), (:under_way, :end, 70))
   client = each(dispatcher(), dispatcher().with_header("idempotency-key", "k1"))
   with_trip(stage, () => {
     before = stored_rows()
@@ -86,7 +86,7 @@ test "a request that needs no room gets its usual answer when memory is full" {
     replies = [0, 1, 2].map(i => writes[i].send(clients[i]))
     _ = block("b1", bea, eli)
 
-    Gauge.set(each(70, 80))
+    Gauge.set(each(71, 80))
     for i, write in writes { expect whole(write.send(clients[i])) == whole(replies[i]) }
     expect whole(ask("t1", ann, dan)) == whole(show("t1")) and whole(end("t1")) == whole(show("t1"))
     expect refusal(ask("t1", bea, dan)) == "409 grant_exists"
@@ -99,7 +99,7 @@ test "a request that needs no room gets its usual answer when memory is full" {
 test "when a block races an opening and an ending for the room that's kept, only it is saved" {
   with_gauged_server([], () => {
     stand_in = granted("t1", ann, dan)
-    Gauge.set(70)
+    Gauge.set(71)
     (opened, ended, blocked) = simulate(only: [], () => {
       tasks.all(() => ask("t2", bea, eli), () => end("t1"), () => block("b1", ann, dan))
     })
@@ -111,14 +111,14 @@ test "when a block races an opening and an ending for the room that's kept, only
 }
 
 test "a start loads the data a second time just if memory is short" {
-  percent = each(66, 67, 80)
+  percent = each(67, 68, 80)
   with_gauged_server([], () => {
     stand_in = granted("t1", ann, dan)
     kill()
     Gauge.set(percent)
     since = checkpoint()
     start([])
-    expect since.log_lines().count(line => line.contains("loaded again")) == Int(percent > 66)
+    expect since.log_lines().count(line => line.contains("loaded again")) == Int(percent > 67)
     expect not since.was_logged("couldn't compact")
     expect are_connected(ann, dan, stand_in)
   })
@@ -128,7 +128,7 @@ test "a start that's short of memory still routes calls if the disk is full too"
   with_gauged_server([], () => {
     stand_in = granted("t1", ann, dan)
     kill()
-    Gauge.set(70)
+    Gauge.set(71)
     set_disk_fault(:full)
     since = checkpoint()
     start([])
@@ -146,7 +146,7 @@ test "whatever fails in a start that's short of memory, no grant, block or key i
     opened = Write.open.send(keyed)
     _ = block("b1", bea, eli)
     kill()
-    Gauge.set(70)
+    Gauge.set(71)
     simulate(() => start([]))
     power_loss()
     start([])

@@ -5,8 +5,8 @@ import runtime
 import ./replies { Command }
 
 // These are percentages of the memory limit.
-const new_grants_ceiling = 66
-const endings_ceiling = 69
+const new_grants_ceiling = 67
+const endings_ceiling = 70
 
 // Past its ceiling, a command saves nothing.
 table ceiling(command: Command) -> Int? {
