@@ -49,7 +49,6 @@
 - A repeated write to a block gets its first reply for a day, even if the block has been lifted or a trip that it lists is gone. If there was no room to keep that reply, it changes nothing, and is answered as showing the block would be.
 - Want of memory is the last reason for a refusal. A repeat still gets its first reply, and a request that changes nothing only gets 507 if it has a new key to keep.
 - A token that's in both lists counts only as dispatch's.
-- The log calls every one of dispatch's tokens `dispatch`, whatever its name.
 - The service trusts the machine's clock. One that runs ahead ends cooling and retention early, and putting it right doesn't bring them back. Setting it back can make a closed grant show its old stand-in, which works again only if neither party has since been lent it for something else, and never while they're blocked.
 - A block is between two people, in both directions, whichever of them rides. It lasts until it's lifted, and they're blocked until their last one is.
 - Each new block cuts off every open grant between the two: an ended trip's closes at that moment, and one that's under way loses its number. So a second block closes a grant whose trip has ended since the first. Sending a block again changes nothing.

@@ -32,7 +32,28 @@ The pool needs more numbers than a driver and a rider together use in one coolin
 
 The server won't start if `POOL` has the number of someone it still knows: the rider or driver of a grant that isn't past `RETENTION`, either person of a block, or anyone for whom a stand-in is still cooling. It exits with status 2, and names the first such number as `entry N`, counting from 1. **It can't recognize someone it has never met or has forgotten,** and would lend their number like any other, so check `POOL` yourself too. Once a number has left `POOL` its owner may join a trip or a block, but the grants that already had it go on showing it until they close or move, perhaps to the owner's own rider.
 
-Grants are kept in memory, where a GB holds about 1.7 million trips, or 650,000 while their idempotency keys last. Once it's full, new grants get 507, but calls are still routed, and a reserve lets drivers be changed, trips be ended, grants be withdrawn and blocks be made.
+### When memory fills
+
+Everything is kept in memory, whose limit is `STET_MEMORY`, as in `STET_MEMORY=2G`, or else the machine's. As it fills, writes get 507 `memory` in this order. Calls are still routed, grants and blocks are still shown, and repeats still get their replies.
+
+| Memory in use | What's refused |
+|-|-|
+| Over 67% | New grants and reopenings, and asking again for a grant with a new key |
+| Over 70% | Endings too, so those trips' calls go on being routed |
+| Over about 77% | Blocks and changes of driver too, and by about 80%, withdrawals |
+
+So the room above 70% is kept for cutting people off, even across a restart. **That room can run out too,** and a request that gets 507 cuts nobody off. At 128 MB it holds about 8,000 such requests with keys, or more. To make room, restart with a higher limit, which data that an older build filled needs too.
+
+With UUIDs as ids and keys, about this many trips fit:
+
+| Trips | In 128 MB | In 1 GB |
+|-|-|-|
+| Opened and mostly ended, while their idempotency keys last | 80,000 | 690,000 |
+| Opened and mostly ended, with no keys | 210,000 | 1.7 million |
+
+A start that finds memory over 67% compacts the data and loads it again, since the first load can take a fifth more memory than the data needs. That takes about a second at 128 MB, and 15 at 1 GB. If the disk has no room for a second copy, it logs that and carries on, perhaps with no room to cut people off.
+
+Requests that are in flight take memory too. At 128 MB, 400 clients at once made many requests get 503, including blocks, and 100 made none. Send such a request again with its key.
 
 ### Keeping the data
 
@@ -41,6 +62,8 @@ Grants are kept in memory, where a GB holds about 1.7 million trips, or 650,000 
 The server can't tell a first start from a start in the wrong folder, and begins with no data in both. So give `DATA` as a full path, and **set `DATA_THERE=1` after the first start.** If the folder has no data, it then exits with status 2 and an error that names `DATA_THERE`.
 
 To back the data up, stop the server with SIGTERM, wait for it to exit, copy the whole folder with `cp -a "$DATA" backup`, and start it again. A copy that's made while it runs may not open. Keep the copy on another machine, and as private as the folder, since it holds real numbers. To restore it, stop the server and start it with `DATA` naming a copy of the backup. Whatever was saved after the backup is lost or undone, so make the later blocks, changes of driver, withdrawals and endings again before the phone system uses it.
+
+If the server is killed and the end of its journal is then damaged, it may start without the last writes, taking them for unfinished.
 
 An older build may refuse to start on data that has had a block.
 
@@ -73,9 +96,9 @@ Each returns `{block, trips}`, where `trips` has the ids of the two's trips that
 
 **An idempotency key is dispatch's, whichever of its tokens sends it,** even after a restart has replaced them all. Another request under the same key gets 409 `key_reused`. Older builds kept keys under the token's name, and **their keys are only remembered if it was named `dispatch`.** So if it had another name, don't retry a write from before the upgrade, since it would be done again.
 
-The phone system sends `POST /calls/route` with `{caller, stand_in}`, and gets `{connect_to, caller_id}`. It has to show the callee `caller_id`, and never the caller's own number. `GET /healthz` needs no token.
+The phone system sends `POST /calls/route` with `{caller, stand_in}`, and gets `{connect_to, caller_id}`. It has to show the callee `caller_id`, and never the caller's own number. `GET /healthz` needs no token, and says `ok` even if nothing can be saved.
 
-A refusal is `{error, message}`: 400 for a malformed body, 401 or 403 for the wrong token, 404 `no_grant`, `no_block` or `no_route`, 409 `no_number_free`, `grant_exists`, `block_exists`, `blocked`, `trip_ended` or `trip_not_ended`, or 422 `same_person` or `party_is_stand_in`.
+A refusal is `{error, message}`: 400 for a malformed body, 401 or 403 for the wrong token, 404 `no_grant`, `no_block` or `no_route`, 409 `no_number_free`, `grant_exists`, `block_exists`, `blocked`, `trip_ended`, `trip_not_ended` or `key_reused`, 422 `same_person` or `party_is_stand_in`, or 507 when there's no room.
 
 ## What's checked
 
@@ -113,7 +136,7 @@ A refusal is `{error, message}`: 400 for a malformed body, 401 or 403 for the wr
 - When dispatch is refused because of the grants or the blocks, it gets one of ten fixed errors, so none holds a real number. That it gets the right one is only tested.
 
 **Where the proofs stop:**
-- They trust Stet's store and HTTP library, and don't cover a refusal that the library makes. So even a request that "always succeeds", such as a block, can get 507 when memory or the disk is full, and then cuts nobody off.
+- They trust Stet's store and HTTP library, and don't cover a refusal that the library makes. So even a request that "always succeeds", such as a block, can get 507 when memory or the disk is full, and then cuts nobody off. An opening, an ending or a reopening gets it sooner, to keep room for those that cut people off.
 - They don't cover a repeat with an idempotency key, whose reply may be out of date, or a request that panics, or how long one takes.
 - For dispatch's requests, they cover the decision. That a route asks for the right one, and saves just what was decided, is only tested.
 - Every period is measured by the machine's clock, so one that jumps ahead cuts it short. If `COOLING` changes, the shortest period is the one that's proved.
@@ -131,12 +154,12 @@ A refusal is `{error, message}`: 400 for a malformed body, 401 or 403 for the wr
 - The server checks its pool before it answers, and what a refused start prints.
 - Who may call each route, and that it passes on its path and body, the latest state, the time and the operator's settings.
 - A reply's `status`, `closes_at` and HTTP status, unless it's a withdrawal's.
-- A repeated write changes nothing, whichever of dispatch's tokens sends it.
+- A repeated write changes nothing, whichever of dispatch's tokens sends it. One to a block whose first reply wasn't kept shows the block.
 - A repeated write is refused once its grant is gone. A repeated withdrawal gets its first reply, and leaves a later grant alone.
 - The library's errors and the logs hold no real number.
-- The format of numbers and settings, and which free number is picked.
+- The format of numbers and settings, and which free number is picked when a grant has no last one to go back to.
 - The cleanup does remove old rows, and leaves blocks alone.
-- People can be cut off or blocked, and grants withdrawn, when memory has just filled up.
+- What's refused as memory fills, and that people can then be cut off or blocked, and grants withdrawn, even after a restart.
 - Blocks apply to older data, and don't slow as other people's grants pile up.
 - Saved grants, withdrawals and blocks survive crashes and races.
 - `DATA_THERE=1` refuses a start with no data, and a stopped server's folder can be copied and used.
