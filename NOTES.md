@@ -1,7 +1,7 @@
 # Notes
 
 ## Open questions for the owner
-- **Should a withdrawn grant's stand-in be free at once for its own rider and driver?** The ticket that added withdrawals says that it "goes straight back to the pool", as though the grant had never been made. But SPEC.md and rules 2 and 8 say that it cools first, and the two may already have used it: a stranger who called back would reach the driver's or the rider's next trip. So here it cools for those two, and is free for everyone else. The cost is that the corrected trip needs another number, and gets `no_number_free` if there's none, and that the stranger's number stays known until the cooling ends.
+None.
 
 ## Rules that must always hold
 1. When I call a stand-in I reach at most one person, and if they call it back they reach me.
@@ -43,6 +43,7 @@
 - A number that's in `POOL` can't join a trip or a block. One that has left it can, even while older grants still show that number.
 - A changed period applies to later endings, reopenings, changes of driver, blocks and withdrawals. Times that are saved stay as they are, except that a conversation that gets its number back starts to cool afresh when it next stops.
 - From the moment that `RETENTION` ends, every route treats the trip as having no grant, so its id can be used again. Its number goes on cooling.
+- A withdrawn grant's stand-in cools for its own rider and driver, and is free at once for everyone else.
 - From the moment that a grant is withdrawn, every route treats the trip as having no grant, so its id can be used again at once, and no block lists it.
 - A repeated write to a forgotten or withdrawn trip gets `no_grant`, but may get its first reply once the id has been used again.
 - A repeated withdrawal gets its first reply for a day, and never withdraws a later grant. A request that was refused withdrew nothing, so its repeat is run afresh, like that of any refused write.
