@@ -48,8 +48,9 @@ With UUIDs as ids and keys, about this many trips fit:
 
 | Trips | In 128 MB | In 1 GB |
 |-|-|-|
+| All under way, while their idempotency keys last | 140,000 | 1.2 million |
 | Opened and mostly ended, while their idempotency keys last | 80,000 | 690,000 |
-| Opened and mostly ended, with no keys | 210,000 | 1.7 million |
+| Opened and mostly ended, with no keys | 200,000 | 1.7 million |
 
 A start that finds memory over 67% compacts the data and loads it again, since the first load can take a fifth more memory than the data needs. That takes about a second at 128 MB, and 15 at 1 GB. If the disk has no room for a second copy, it logs that and carries on, perhaps with no room to cut people off.
 

@@ -9,8 +9,8 @@ pub data Ending { closes_at: Moment, forget_at: Moment, is_reopened: Bool }
   where closes_at <= forget_at
 
 // `stand_in` is none if the pool had run out when the driver changed, or if a block has taken it.
-// It's then in `taken_by_block`, until the grant gets a number or another driver. `ending` is none
-// until the trip ends.
+// `taken_by_block` has that number until the grant gets one again, or another driver. `ending` is
+// none until the trip ends.
 pub data Grant {
   rider: RealNumber,
   driver: RealNumber,
