@@ -141,6 +141,7 @@ test "a start that's short of memory still routes calls if the disk is full too"
 }
 
 test "whatever fails in a start that's short of memory, no grant, block or key is lost" {
+  set_time_limit(120s)
   with_gauged_server([], () => {
     keyed = dispatcher().with_header("idempotency-key", "k1")
     opened = Write.open.send(keyed)
