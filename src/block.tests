@@ -137,6 +137,19 @@ test "a rider's driver can be changed to anyone but someone who's blocked" {
   })
 }
 
+test "when a blocked driver is refused, it's the old one who lingers and is reopened" {
+  with_server([], () => {
+    _ = granted("t1", ann, dan)
+    _ = block("b1", ann, eli)
+    expect refusal(change_driver("t1", eli)) == "409 blocked"
+    ended = end("t1")
+    expect ended.text_at("status") == "lingering" and ended.text_at("stand_in") == red
+    reopened = reopen("t1")
+    expect reopened.text_at("status") == "reopened" and reopened.text_at("stand_in") == red
+    expect reached(ann, red) == dan and reached(eli, red) is none
+  })
+}
+
 test "a grant isn't reopened until its people's last block is lifted" {
   with_server(["LINGER=0s"], () => {
     _ = granted("t1", ann, dan)

@@ -1,3 +1,4 @@
+import json
 import tasks
 import server/scenarios {
   anonymous, checkpoint, power_loss, run_command, set_disk_fault, kill, move_clock, start,
@@ -7,7 +8,7 @@ import server/two_worlds
 import ./scene {
   ann, are_connected, reopen, change_driver, are_cut_off, end, show, blue, dial, dispatch_token,
   dispatcher, phone_system, reached, ask, bea, bearer, dan, eli, granted, parties, red, refusal,
-  usual_settings,
+  usual_settings, whole,
 }
 
 with scenarios
@@ -438,5 +439,30 @@ test "a trip's id may have slashes" {
     stand_in = granted("gid:%2F%2Frides%2FTrip%2F1", ann, dan)
     expect are_connected(ann, dan, stand_in)
     expect end("gid:%2F%2Frides%2FTrip%2F1").text_at("trip") == "gid://rides/Trip/1"
+  })
+}
+
+test "the health check needs no token" {
+  with_server(() => { expect whole(anonymous().get("/healthz")) == "200 ok" })
+}
+
+test "a body is refused if it has an unknown field, or is over 65,536 bytes" {
+  with_server(() => {
+    start(["POOL={red}"])
+    with_note = json.object().put("rider", ann).put("driver", dan).put("note", "hello").finish()
+    expect refusal(dispatcher().put("/grants/t1", with_note)) == "400 unknown_name"
+    too_large = dispatcher().put("/grants/t1", parties(ann, dan).pad_end(65_537))
+    expect refusal(too_large) == "413 too_large"
+    expect refusal(show("t1")) == "404 no_grant"
+
+    largest = dispatcher().put("/grants/t1", parties(ann, dan).pad_end(65_536))
+    expect largest.status() == 201 and largest.text_at("stand_in") == red
+  })
+}
+
+test "a call from someone who withholds their number is refused as malformed" {
+  with_server(() => {
+    stand_in = granted("t1", ann, dan)
+    expect refusal(dial(phone_system(), "anonymous", stand_in)) == "400 bad_request"
   })
 }

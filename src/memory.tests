@@ -6,7 +6,7 @@ import server/scenarios {
 import ./gauge { FakeGauge, Gauge, with_gauged_server }
 import ./scene {
   Write, ann, are_connected, ask, bea, dan, eli, reopen, show, whole, are_cut_off, block,
-  change_driver, dispatcher, end, granted, refusal, withdraw,
+  change_driver, dispatcher, end, granted, large_pool, refusal, withdraw,
 }
 
 with scenarios, Gauge = FakeGauge {}
@@ -93,6 +93,21 @@ test "a request that needs no room gets its usual answer when memory is full" {
     expect refusal(ask("t2", bea, eli)) == "409 blocked"
     expect refusal(end("t2")) == "404 no_grant" and refusal(reopen("t2")) == "404 no_grant"
     expect are_connected(ann, dan, replies[0].text_at("stand_in"))
+  })
+}
+
+test "a block can be lifted, and its driver sent again, once endings are refused" {
+  with_gauged_server([large_pool], () => {
+    stand_in = granted("t1", ann, dan)
+    _ = block("b1", ann, dan)
+    Gauge.set(71)
+    expect refusal(ask("t2", bea, eli)) == "507 memory" and refusal(end("t1")) == "507 memory"
+
+    lifted = Write.lift.send(dispatcher().with_header("idempotency-key", "k1"))
+    expect whole(lifted) == `200 {"block":"b1","trips":["t1"]}`
+    changed = Write.send_dan.send(dispatcher().with_header("idempotency-key", "k2"))
+    expect changed.text_at("status") == "active" and changed.text_at("stand_in") == stand_in
+    expect are_connected(ann, dan, stand_in)
   })
 }
 

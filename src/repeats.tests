@@ -2,8 +2,8 @@
 import server/scenarios { Reply, TestClient, kill, start, stored_rows }
 import ./gauge { FakeGauge, Gauge, fill_half_of_memory, with_gauged_server }
 import ./scene {
-  Write, granted, eli, ann, ask, bea, bearer, blue, dan, dispatch_token, parties, phone_system,
-  phone_token, reached, red, refusal, show, show_block, whole,
+  Write, large_pool, granted, eli, ann, ask, bea, bearer, blue, dan, dispatch_token, parties,
+  phone_system, phone_token, reached, red, refusal, show, show_block, whole,
 }
 
 with scenarios, Gauge = FakeGauge {}
@@ -63,8 +63,6 @@ test "a lifting that's repeated after every token was replaced leaves a later bl
   })
 }
 
-const large_pool = "POOL={List.filled_by(30, n => "+14155550{900 + n}").join(",")}"
-
 // Once memory is half full, the store keeps no reply that's as long as a block's then is.
 fn add_trips_with_long_ids() {
   for n in 0..10 { _ = granted("{n}".repeat(200), ann, dan) }
@@ -87,6 +85,34 @@ test "a repeated write to a block whose reply wasn't kept is answered as showing
     // Its key is still no use for another request.
     expect refusal(making.put("/blocks/b1", parties(bea, eli))) == "409 key_reused"
     expect refusal(lifting.delete("/blocks/b2")) == "409 key_reused"
+  })
+}
+
+test "a refused write is run afresh when it's repeated, and its key is then taken" {
+  with_gauged_server(["POOL={red}"], () => {
+    client = keyed(dispatch_token, "k1")
+    expect refusal(client.delete("/grants/t1")) == "404 no_grant"
+    _ = granted("t1", ann, dan)
+    repeat = client.delete("/grants/t1")
+    expect repeat.status() == 200 and repeat.text_at("status") == "closed"
+    expect refusal(show("t1")) == "404 no_grant"
+
+    expect refusal(client.put("/blocks/b1", parties(ann, dan))) == "409 key_reused"
+    expect refusal(show_block("b1")) == "404 no_block"
+  })
+}
+
+test "a change of driver that found no number only looks again with a new key" {
+  with_gauged_server(["POOL={red}"], () => {
+    _ = granted("t1", ann, dan)
+    expect Write.send_eli.send(keyed(dispatch_token, "k1")).text_at("status") == "needs_number"
+    start(["POOL={red},{blue}"])
+    expect Write.send_eli.send(keyed(dispatch_token, "k1")).text_at("status") == "needs_number"
+    expect reached(ann, blue) is none
+
+    retried = Write.send_eli.send(keyed(dispatch_token, "k2"))
+    expect retried.text_at("status") == "active" and retried.text_at("stand_in") == blue
+    expect reached(ann, blue) == eli
   })
 }
 

@@ -21,6 +21,9 @@ pub const usual_settings: List<Text> = [
   "POOL={red},{blue}",
 ]
 
+// Thirty numbers, which include red and blue.
+pub const large_pool = "POOL={List.filled_by(30, n => "+14155550{900 + n}").join(",")}"
+
 pub fn bearer(name: Str, token: Str) -> TestClient {
   as_user(name).with_header("authorization", "Bearer {token}")
 }
