@@ -70,7 +70,6 @@ fn save(by: Dispatch, request: Request, trip: TripId, command: Command) -> Respo
   // A change can't measure memory. But only the change may refuse, since a repeat skips it, and
   // still has to get its first reply.
   is_short = room.is_short_for(command)
-  is_keyed = has_idempotency_key(request)
   response = database.write(request, by.caller, (state, tx) => {
     claim if succeeds {
       last replies.carry_out returned reply and identical(result, reply)
@@ -86,13 +85,13 @@ fn save(by: Dispatch, request: Request, trip: TripId, command: Command) -> Respo
     // Read this inside the change, where a proof knows that the store's rules see the same periods.
     policy = settings.Given<Policy>.get().with_pool_rotated()
 
-    // Cutting people off may use the store's reserve.
-    if command is :change_driver(_) | :end_trip | :withdraw { tx.allow_when_full() }
+    room.purpose_of(command).offer_reserve(edit tx)
     before = state.grants.get(trip)
     reply = replies.carry_out(edit state, policy, trip, command, tx.now)
+    if is_short and room.is_needed_by(request, before, state.grants.get(trip)) {
+      fail room.refusal()
+    }
 
-    // A request that changes nothing still takes room for its key.
-    if is_short and (is_keyed or state.grants.get(trip) != before) { fail room.refusal() }
     reply
   })
 
@@ -103,11 +102,6 @@ fn save(by: Dispatch, request: Request, trip: TripId, command: Command) -> Respo
   }
 
   response
-}
-
-// `database.write` refuses a key that can't be read.
-fn has_idempotency_key(request: Request) -> Bool {
-  (request.header("idempotency-key") is not none) catch _ { true }
 }
 
 type BlockInPath = WithSlashes where BlockId.of(it.text) is not none
@@ -145,8 +139,7 @@ fn save_block(by: Dispatch, request: Request, id: BlockId, command: BlockCommand
 
     claim keeps_grants(old state, state, tx.now)
 
-    // Cutting people off may use the store's reserve.
-    if command is :make(_, _) { tx.allow_when_full() }
+    room.purpose_of_block(command).offer_reserve(edit tx)
     replies.carry_out_on_block(edit state, settings.Given<Policy>.get(), id, command, tx.now)
   }) catch Error { cause: :already_done, .. } {
     // It's a repeat, but its first reply listed too many trips for the store to keep.
