@@ -26,16 +26,17 @@ pub fn add_routes(edit router: http.Router<Text>) {
   router.write("DELETE /blocks/:block*", lift_block)
 }
 
-// Dispatch chooses its ids, so they may have slashes, which a plain `:trip` would refuse.
-type TripInPath = WithSlashes where TripId.of(it.text) is not none
+// A trip's id or a block's. Dispatch chooses them, so they may have slashes, which a plain `:trip`
+// would refuse.
+type IdInPath = WithSlashes where TripId.of(it.text) is not none
 
 data Parties is Json { rider: RealNumber, driver: RealNumber }
 
-fn open_grant(by: Dispatch, request: Request, trip: TripInPath, parties: Parties) -> Response {
-  save(by, request, trip.text, :open_grant(parties.rider, parties.driver))
+fn open_grant(by: Dispatch, request: Request, trip: IdInPath, parties: Parties) -> Response {
+  save_grant(by, request, trip.text, :open_grant(parties.rider, parties.driver))
 }
 
-fn show_grant(_: Dispatch, trip: TripInPath) -> Response {
+fn show_grant(_: Dispatch, trip: IdInPath) -> Response {
   claim if fails Error(failure) {
     any replies.show failed Error(refusal) { identical(failure, refusal) }
   }
@@ -45,26 +46,26 @@ fn show_grant(_: Dispatch, trip: TripInPath) -> Response {
 
 data NewDriver is Json { driver: RealNumber }
 
-fn change_driver(by: Dispatch, request: Request, trip: TripInPath, new: NewDriver) -> Response {
-  save(by, request, trip.text, :change_driver(new.driver))
+fn change_driver(by: Dispatch, request: Request, trip: IdInPath, new: NewDriver) -> Response {
+  save_grant(by, request, trip.text, :change_driver(new.driver))
 }
 
-fn end_trip(by: Dispatch, request: Request, trip: TripInPath) -> Response {
-  save(by, request, trip.text, :end_trip)
+fn end_trip(by: Dispatch, request: Request, trip: IdInPath) -> Response {
+  save_grant(by, request, trip.text, :end_trip)
 }
 
-fn reopen(by: Dispatch, request: Request, trip: TripInPath) -> Response {
-  save(by, request, trip.text, :reopen)
+fn reopen(by: Dispatch, request: Request, trip: IdInPath) -> Response {
+  save_grant(by, request, trip.text, :reopen)
 }
 
-fn withdraw(by: Dispatch, request: Request, trip: TripInPath) -> Response {
-  save(by, request, trip.text, :withdraw)
+fn withdraw(by: Dispatch, request: Request, trip: IdInPath) -> Response {
+  save_grant(by, request, trip.text, :withdraw)
 }
 
-fn save(by: Dispatch, request: Request, trip: TripId, command: Command) -> Response {
+fn save_grant(by: Dispatch, request: Request, trip: TripId, command: Command) -> Response {
   claim if fails Error(failure) {
     (any Database<State>.write failed Error(refusal) { identical(failure, refusal) })
-      or (any replies.show failed Error(refusal) { identical(failure, refusal) })
+      or (any replies.refuse_stale_repeat failed Error(refusal) { identical(failure, refusal) })
   }
 
   // A change can't measure memory. But only the change may refuse, since a repeat skips it, and
@@ -95,22 +96,18 @@ fn save(by: Dispatch, request: Request, trip: TripId, command: Command) -> Respo
     reply
   })
 
-  // The first reply to an idempotency key may outlast its grant, so refuse it once that's gone.
-  // A withdrawal's only says that it's gone.
-  if response.is_repeat and command is not :withdraw {
-    _ = replies.show(database.state(), trip, Clock.now())
+  if response.is_repeat {
+    replies.refuse_stale_repeat(database.state(), trip, command, Clock.now())
   }
 
   response
 }
 
-type BlockInPath = WithSlashes where BlockId.of(it.text) is not none
-
-fn make_block(by: Dispatch, request: Request, block: BlockInPath, parties: Parties) -> Response {
+fn make_block(by: Dispatch, request: Request, block: IdInPath, parties: Parties) -> Response {
   save_block(by, request, block.text, :make(parties.rider, parties.driver))
 }
 
-fn show_block(_: Dispatch, block: BlockInPath) -> Response {
+fn show_block(_: Dispatch, block: IdInPath) -> Response {
   claim if fails Error(failure) {
     any replies.show_block failed Error(refusal) { identical(failure, refusal) }
   }
@@ -118,7 +115,7 @@ fn show_block(_: Dispatch, block: BlockInPath) -> Response {
   replies.show_block(database.state(), block.text)
 }
 
-fn lift_block(by: Dispatch, request: Request, block: BlockInPath) -> Response {
+fn lift_block(by: Dispatch, request: Request, block: IdInPath) -> Response {
   save_block(by, request, block.text, :lift)
 }
 

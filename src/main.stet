@@ -28,13 +28,13 @@ claim before http.route_answers(_, _, answer) inside http.run_route {
   }
 }
 
-claim never uses Database.write except [dispatch.save, dispatch.save_block]
+claim never uses Database.write except [dispatch.save_grant, dispatch.save_block]
 
 fn add_routes(edit router: http.Router<Text>) {
   // Only these see the stored data, and all but the last claim that they add no refusal of
   // their own. Those that write claim `keeps_grants` of every change but a withdrawal.
   claim never uses saved_state.Store except [
-    dispatch.save,
+    dispatch.save_grant,
     dispatch.show_grant,
     dispatch.save_block,
     dispatch.show_block,

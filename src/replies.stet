@@ -71,6 +71,15 @@ pub fn show(state: State, trip: TripId, now: Moment) -> Response {
   http.json_of(200, grant.view(trip, now))
 }
 
+// The first reply to an idempotency key may outlast its grant, and mustn't show it once it's gone.
+// A withdrawal's reply only says that it's gone, so it's never stale.
+pub fn refuse_stale_repeat(state: State, trip: TripId, command: Command, now: Moment) {
+  claim succeeds == (command is :withdraw or state.kept_grant(trip, now) is not none)
+  claim if fails error.Error(failure) { is_fixed_refusal(failure) }
+
+  if command is not :withdraw and state.grant(trip, now) is none { fail refused(:no_grant) }
+}
+
 // The whole reply, with its headers, is made from the view of the trip's saved grant.
 // guarantees.stet proves that a view tells nothing of the parties.
 spec fn shows_grant(reply: Response, state: State, trip: TripId, now: Moment) -> Bool {
