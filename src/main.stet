@@ -6,7 +6,7 @@ import settings
 import system
 import server/config
 import server/http
-import server/saved_state { Database }
+import server/saved_state { Database, OpenStore }
 import ./callers { Tokens }
 import ./calls
 import ./dispatch
@@ -59,18 +59,34 @@ fn check_pool(saved: State, pool: [StandIn], now: Moment) {
   fail settings.invalid("POOL", "entry {index + 1} is a rider's or a driver's own number")
 }
 
+fn load_data(pool: [StandIn]) -> OpenStore<State> {
+  var store = database.open(store_options)
+  with saved_state.Store = edit store { check_pool(database.state(), pool, Clock.now()) }
+  store
+}
+
 // Replaying a journal can leave its rows taking a fifth more memory than they did, which is more
 // than room.stet keeps. They don't if it has just been compacted, so it's then worth loading again.
-// Returns false, with the store still open, if it couldn't be compacted.
-fn compact_and_close() -> Bool {
+fn load_data_compactly(pool: [StandIn]) -> OpenStore<State> {
+  var store = load_data(pool)
+  if not room.is_short_for_new_grants() { return store }
+
   Log.line("memory is short, so the data will be compacted and loaded again")
-  database.erase_removed_data() catch e {
+  compact(edit store) catch e {
     Log.line("couldn't compact the data, so there may be no room to cut people off: {e}")
-    return false
+    return store
   }
 
-  database.close()
-  true
+  unload(store)  // There's no room for two copies.
+  load_data(pool)
+}
+
+fn compact(edit store: OpenStore<State>) {
+  with saved_state.Store = edit store { database.erase_removed_data() }
+}
+
+fn unload(take store: OpenStore<State>) {
+  with saved_state.Store = take store { database.close() }
 }
 
 // README.md lists the settings.
@@ -84,26 +100,19 @@ fn main() {
 
   // Check the settings first, since opening the data may upgrade it, and that can't be undone.
   http_config.validate(host)
-  for is_first_load in [true, false] {
-    with saved_state.Store = database.open(store_options) {
-      check_pool(database.state(), policy.pool, Clock.now())
-      if is_first_load and room.is_short_for_new_grants() and compact_and_close() { continue }
-
-      cores.each(config.core_count(port), _ => {
-        with settings.Given = settings.give(policy) {
-          http.serve(
-            host,
-            port,
-            http_config,
-            request => tokens.sign_in(request),
-            http.coded_errors,
-            add_routes,
-            store: database.upkeep(),
-          )
-        }
-      })
-
-      return
-    }
+  with saved_state.Store = load_data_compactly(policy.pool) {
+    cores.each(config.core_count(port), _ => {
+      with settings.Given = settings.give(policy) {
+        http.serve(
+          host,
+          port,
+          http_config,
+          request => tokens.sign_in(request),
+          http.coded_errors,
+          add_routes,
+          store: database.upkeep(),
+        )
+      }
+    })
   }
 }
