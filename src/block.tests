@@ -2,23 +2,17 @@
 import json
 import tasks
 import time
-import server/scenarios { Reply, checkpoint, kill, move_clock, power_loss, start, wait }
-import ./main
+import server/scenarios { checkpoint, kill, move_clock, power_loss, start, wait }
 import ./scene {
-  show, ann, are_connected, are_cut_off, ask, expect_pool_refused, reached, bea, block, blue,
-  change_driver, dan, dispatcher, eli, end, granted, lift, parties, phone_system, red, refusal,
-  reopen, show_block, usual_settings, whole,
+  ann, are_connected, are_cut_off, ask, bea, block, blue, change_driver, dan, dispatcher, eli, end,
+  expect_pool_refused, granted, lift, parties, phone_system, reached, red, refusal, reopen, show,
+  show_block, two_numbers, whole, with_server,
 }
 
 with scenarios
 
-// The pool has one number, unless the settings give another.
-fn with_server(settings: [Text], steps: fn()) {
-  scenarios.run(main.main, settings: usual_settings + ["POOL={red}"] + settings, steps)
-}
-
 test "a block is kept until it's lifted, even after a crash, and then its id is free" {
-  with_server([], () => {
+  with_server(() => {
     expect whole(block("b1", ann, dan)) == `201 {"block":"b1","trips":[]}`
     kill()
     start([])
@@ -57,7 +51,7 @@ test "a block lists the two's trips that haven't ended, in byte order" {
 }
 
 test "a block needs two different, well-formed numbers, and only dispatch may use one" {
-  with_server([], () => {
+  with_server(() => {
     since = checkpoint()
     body = parties(bea, eli)
     replies = [
@@ -87,7 +81,7 @@ test "a block needs two different, well-formed numbers, and only dispatch may us
 }
 
 test "a late retry with the same key neither brings a block back nor lifts a later one" {
-  with_server([], () => {
+  with_server(() => {
     making = dispatcher().with_header("idempotency-key", "make")
     lifting = dispatcher().with_header("idempotency-key", "lift")
     made = making.put("/blocks/b1", parties(ann, dan))
@@ -105,7 +99,7 @@ test "a late retry with the same key neither brings a block back nor lifts a lat
 }
 
 test "two people who are blocked get no new grant, and a block's id isn't a trip's" {
-  with_server([], () => {
+  with_server(() => {
     expect whole(block("t1", bea, eli)) == `201 {"block":"t1","trips":[]}`
     expect refusal(ask("t1", bea, eli)) == "409 blocked"
     expect refusal(ask("t1", eli, bea)) == "409 blocked"
@@ -120,9 +114,9 @@ test "two people who are blocked get no new grant, and a block's id isn't a trip
 }
 
 test "a rider's driver can be changed to anyone but someone who's blocked" {
-  with_server([], () => {
+  with_server(() => {
     _ = granted("t1", ann, dan)
-    start(["POOL={red},{blue}"])
+    start([two_numbers])
     _ = block("b1", ann, dan)
     expect refusal(change_driver("t1", dan)) == "409 blocked"
     changed = change_driver("t1", eli)
@@ -138,7 +132,7 @@ test "a rider's driver can be changed to anyone but someone who's blocked" {
 }
 
 test "when a blocked driver is refused, it's the old one who lingers and is reopened" {
-  with_server([], () => {
+  with_server(() => {
     _ = granted("t1", ann, dan)
     _ = block("b1", ann, eli)
     expect refusal(change_driver("t1", eli)) == "409 blocked"
@@ -169,7 +163,7 @@ test "a grant isn't reopened until its people's last block is lifted" {
 }
 
 test "a block closes an ended trip's grant, and takes the number of one that's under way" {
-  with_server(["POOL={red},{blue}"], () => {
+  with_server([two_numbers], () => {
     _ = granted("t1", ann, dan)
     _ = end("t1")
     _ = reopen("t1")
@@ -221,7 +215,7 @@ test "a number that a block stops cools from the first block" {
 }
 
 test "two people are blocked until their last block is lifted, which connects nobody by itself" {
-  with_server([], () => {
+  with_server(() => {
     _ = granted("t1", ann, dan)
     expect block("b1", ann, dan).status() == 201 and block("b2", dan, ann).status() == 201
     expect block("b1", dan, ann).status() == 200
@@ -239,7 +233,7 @@ test "two people are blocked until their last block is lifted, which connects no
 }
 
 test "a trip that's ended under a block lingers with no number, until another block closes it" {
-  with_server([], () => {
+  with_server(() => {
     _ = granted("t1", ann, dan)
     _ = block("b1", ann, dan)
     ended = end("t1")
@@ -253,7 +247,7 @@ test "a trip that's ended under a block lingers with no number, until another bl
 }
 
 test "setting the clock back doesn't connect two people who are blocked" {
-  with_server([], () => {
+  with_server(() => {
     _ = granted("t1", ann, dan)
     _ = end("t1")
     move_clock(each(1m, 1h))  // The block closes the grant, or finds it closed.
@@ -264,7 +258,7 @@ test "setting the clock back doesn't connect two people who are blocked" {
 }
 
 test "a block that's made with the clock set back leaves a later trip's number alone" {
-  with_server([], () => {
+  with_server(() => {
     _ = granted("t1", ann, dan)
     _ = end("t1")
     move_clock(25h)
@@ -277,7 +271,7 @@ test "a block that's made with the clock set back leaves a later trip's number a
 }
 
 test "whatever fails, a block is made whole or not at all" {
-  with_server(["POOL={red},{blue}"], () => {
+  with_server([two_numbers], () => {
     _ = granted("t1", ann, dan)
     _ = end("t1")
     _ = granted("t2", dan, ann)
@@ -349,7 +343,7 @@ test "a block outlasts its grants, and keeps both numbers out of the pool until 
 }
 
 test "someone whose number has left the pool can be blocked while a grant still shows it" {
-  with_server([], () => {
+  with_server(() => {
     _ = granted("t1", ann, dan)
     start(["POOL={blue}"])
     expect block("b1", ann, red).status() == 201
@@ -366,10 +360,10 @@ fn block_and_lift(trip: Str, rider: Str, driver: Str) -> Text {
 }
 
 test "a reopening gets the number that a block took, and leaves the other free" {
-  with_server([], () => {
+  with_server(() => {
     _ = block_and_lift("t1", ann, dan)
     _ = end("t1")
-    start(["POOL={red},{blue}"])
+    start([two_numbers])
     reopened = reopen("t1")
     expect reopened.text_at("status") == "reopened" and reopened.text_at("stand_in") == red
     expect are_connected(ann, dan, red)
@@ -405,7 +399,7 @@ test "a reopening doesn't take the number that a block took back from a later tr
     expect granted("t2", ann, eli) == red
     expect refusal(reopen("t1")) == "409 no_number_free"
 
-    start(["POOL={red},{blue}"])
+    start([two_numbers])
     expect reopen("t1").text_at("stand_in") == blue
     expect reached(ann, red) == eli and reached(dan, red) is none
   })

@@ -1,8 +1,7 @@
 // Draws the ids of trips and blocks, since dispatch chooses them and they have to get through a
 // path.
 import server/scenarios
-import ./main
-import ./scene { ann, are_connected, bea, dan, eli, refusal, usual_settings }
+import ./scene { ann, are_connected, bea, dan, eli, refusal, two_numbers, with_server }
 
 with scenarios
 
@@ -43,7 +42,7 @@ fn expected_refusal(id: Str) -> Str? {
 }
 
 fn check_id(id: Str) {
-  scenarios.run(main.main, settings: usual_settings, () => {
+  with_server([two_numbers], () => {
     trip = id.percent_encode()
     replies = [
       scene.ask(trip, bea, "+14155550203"),

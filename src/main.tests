@@ -1,22 +1,20 @@
 import json
 import tasks
 import server/scenarios {
-  anonymous, checkpoint, power_loss, run_command, set_disk_fault, kill, move_clock, start,
+  anonymous, checkpoint, kill, move_clock, power_loss, run_command, set_disk_fault, start,
   stored_rows, wait,
 }
 import server/two_worlds
 import ./scene {
-  ann, are_connected, reopen, change_driver, are_cut_off, end, show, blue, dial, dispatch_token,
-  dispatcher, phone_system, reached, ask, bea, bearer, dan, eli, granted, parties, red, refusal,
-  usual_settings, whole,
+  ann, are_connected, are_cut_off, ask, bea, bearer, blue, change_driver, dan, dial, dispatch_token,
+  dispatcher, eli, end, granted, parties, phone_system, reached, red, refusal, reopen, show,
+  two_numbers, usual_settings, whole, with_server,
 }
 
 with scenarios
 
-fn with_server(steps: fn()) { scenarios.run(main, settings: usual_settings, steps) }
-
 test "a trip has one grant, even after a crash" {
-  with_server(() => {
+  with_server([two_numbers], () => {
     stand_in = granted("t1", ann, dan)
     kill()
     start([])
@@ -28,7 +26,7 @@ test "a trip has one grant, even after a crash" {
 }
 
 test "a grant needs two different, well-formed numbers" {
-  with_server(() => {
+  with_server([two_numbers], () => {
     expect refusal(ask("t1", ann, ann)) == "422 same_person"
     expect refusal(ask("t1", ann, red)) == "422 party_is_stand_in"
     expect refusal(ask("t1", red, dan)) == "422 party_is_stand_in"
@@ -38,7 +36,7 @@ test "a grant needs two different, well-formed numbers" {
 }
 
 test "a stranger can't ask for a grant, or where a call goes" {
-  with_server(() => {
+  with_server([two_numbers], () => {
     for client in [anonymous(), bearer("stranger", "a-token-that-nobody-issued")] {
       expect client.put("/grants/t1", parties(ann, dan)).status() == 401
       expect dial(client, ann, red).status() == 401
@@ -47,7 +45,7 @@ test "a stranger can't ask for a grant, or where a call goes" {
 }
 
 test "the phone system can't use dispatch's routes" {
-  with_server(() => {
+  with_server([two_numbers], () => {
     expect phone_system().put("/grants/t1", parties(ann, dan)).status() == 403
     expect phone_system().get("/grants/t1").status() == 403
     expect phone_system().put("/grants/t1/driver", `{"driver":"+14155550202"}`).status() == 403
@@ -57,7 +55,7 @@ test "the phone system can't use dispatch's routes" {
 }
 
 test "dispatch can't ask where a call goes, even if its token is in both lists" {
-  with_server(() => {
+  with_server([two_numbers], () => {
     stand_in = granted("t1", ann, dan)
     expect dial(dispatcher(), ann, stand_in).status() == 403
     start(["PHONE_TOKENS=phones:{dispatch_token}"])
@@ -66,7 +64,7 @@ test "dispatch can't ask where a call goes, even if its token is in both lists" 
 }
 
 test "a pool that has run out for one person still serves the others" {
-  with_server(() => {
+  with_server([two_numbers], () => {
     expect granted("t1", ann, dan) != granted("t2", ann, dan)
     expect refusal(ask("t3", bea, dan)) == "409 no_number_free"
     expect refusal(ask("t3", ann, eli)) == "409 no_number_free"
@@ -76,7 +74,7 @@ test "a pool that has run out for one person still serves the others" {
 }
 
 test "when three trips race for a driver's two numbers, each number goes to one" {
-  with_server(() => {
+  with_server([two_numbers], () => {
     riders = [ann, bea, eli]
     replies = simulate(only: [], () => tasks.map_index(3, i => ask("t{i}", riders[i], dan)))
     expect replies.map(reply => reply.status()).sorted() == [201, 201, 409]
@@ -87,7 +85,6 @@ test "when three trips race for a driver's two numbers, each number goes to one"
 
 test "one stand-in carries two conversations without crossing them" {
   with_server(() => {
-    start(["POOL={red}"])
     expect granted("t1", ann, dan) == red
     expect reached(bea, red) is none and reached(ann, blue) is none
     expect granted("t2", bea, eli) == red
@@ -97,7 +94,6 @@ test "one stand-in carries two conversations without crossing them" {
 
 test "a number that leaves the pool keeps its conversations, and gets no new ones" {
   with_server(() => {
-    start(["POOL={red}"])
     _ = granted("t1", ann, dan)
     start(["POOL={blue}"])
     expect are_connected(ann, dan, red)
@@ -107,7 +103,7 @@ test "a number that leaves the pool keeps its conversations, and gets no new one
 }
 
 test "a grant lingers for ten minutes after its trip, however often that's ended" {
-  with_server(() => {
+  with_server([two_numbers], () => {
     stand_in = granted("t1", ann, dan)
     expect show("t1").text_at("status") == "active"
     ended = end("t1")
@@ -125,7 +121,6 @@ test "a grant lingers for ten minutes after its trip, however often that's ended
 
 test "a number cools for a day for both parties, even when the pool has run out" {
   with_server(() => {
-    start(["POOL={red}"])
     _ = granted("t1", ann, dan)
     _ = end("t1")
     start(["COOLING=1s"])  // This applies to later endings alone.
@@ -143,7 +138,6 @@ test "a number cools for a day for both parties, even when the pool has run out"
 
 test "setting the clock back doesn't cross two conversations" {
   with_server(() => {
-    start(["POOL={red}"])
     _ = granted("t1", ann, dan)
     _ = end("t1")
     move_clock(25h)
@@ -151,14 +145,14 @@ test "setting the clock back doesn't cross two conversations" {
     move_clock(-25h)
     expect are_connected(ann, eli, red) and reached(dan, red) is none
 
-    start(["POOL={red},{blue}"])
+    start([two_numbers])
     expect reopen("t1").text_at("stand_in") == blue
     expect are_connected(ann, eli, red) and are_connected(ann, dan, blue)
   })
 }
 
 test "a trip that has no grant isn't found" {
-  with_server(() => {
+  with_server([two_numbers], () => {
     for reply in [show("t1"), change_driver("t1", dan), end("t1"), reopen("t1")] {
       expect refusal(reply) == "404 no_grant"
     }
@@ -166,7 +160,7 @@ test "a trip that has no grant isn't found" {
 }
 
 test "a grant follows its driver, and the old driver is cut off at once" {
-  with_server(() => {
+  with_server([two_numbers], () => {
     first = granted("t1", ann, dan)
     second = change_driver("t1", eli).text_at("stand_in")
     expect are_connected(ann, eli, second) and are_cut_off(ann, dan, first)
@@ -182,7 +176,6 @@ test "a grant follows its driver, and the old driver is cut off at once" {
 
 test "a driver is replaced even when the pool has run out, and a retry finds a number later" {
   with_server(() => {
-    start(["POOL={red}"])
     _ = granted("t1", ann, dan)
     changed = change_driver("t1", eli)
     expect changed.text_at("status") == "needs_number" and changed.json_at("stand_in") == "null"
@@ -195,7 +188,7 @@ test "a driver is replaced even when the pool has run out, and a retry finds a n
 }
 
 test "a driver who comes back to a trip can carry on the same conversation" {
-  with_server(() => {
+  with_server([two_numbers], () => {
     first = granted("t1", ann, dan)
     second = change_driver("t1", eli).text_at("stand_in")
     expect change_driver("t1", dan).text_at("stand_in") == first
@@ -204,7 +197,7 @@ test "a driver who comes back to a trip can carry on the same conversation" {
 }
 
 test "a change of driver that's refused leaves the grant working" {
-  with_server(() => {
+  with_server([two_numbers], () => {
     stand_in = granted("t1", ann, dan)
     expect refusal(change_driver("t1", ann)) == "422 same_person"
     expect refusal(change_driver("t1", blue)) == "422 party_is_stand_in"
@@ -215,7 +208,7 @@ test "a change of driver that's refused leaves the grant working" {
 }
 
 test "a grant reopens for a day, with its last driver and its last number" {
-  with_server(() => {
+  with_server([two_numbers], () => {
     _ = granted("t1", ann, dan)
     stand_in = change_driver("t1", eli).text_at("stand_in")
     expect refusal(reopen("t1")) == "409 trip_not_ended"
@@ -235,14 +228,13 @@ test "a grant reopens for a day, with its last driver and its last number" {
 
 test "a reopened grant never takes its number back from a later trip" {
   with_server(() => {
-    start(["POOL={red}"])
     _ = granted("t1", ann, dan)
     _ = end("t1")
     move_clock(25h)
     _ = granted("t2", bea, dan)
     expect refusal(reopen("t1")) == "409 no_number_free"
 
-    start(["POOL={red},{blue}"])
+    start([two_numbers])
     expect reopen("t1").text_at("stand_in") == blue
     expect are_connected(ann, dan, blue) and are_connected(bea, dan, red)
     expect reached(ann, red) is none
@@ -255,7 +247,7 @@ fn skip(time: Duration) {
 }
 
 test "leases are forgotten once they've cooled, and a grant 90 days after it closes" {
-  with_server(() => {
+  with_server([two_numbers], () => {
     _ = granted("t1", ann, dan)
     stand_in = granted("t2", bea, eli)
     _ = end("t1")
@@ -270,7 +262,7 @@ test "leases are forgotten once they've cooled, and a grant 90 days after it clo
 }
 
 test "whatever fails, a change of driver is made whole or not at all" {
-  with_server(() => {
+  with_server([two_numbers], () => {
     first = granted("t1", ann, dan)
     second = if first == red { blue } else { red }
     reply = simulate(() => change_driver("t1", eli))
@@ -285,7 +277,7 @@ test "whatever fails, a change of driver is made whole or not at all" {
 }
 
 test "a late retry with the same key doesn't bring an earlier driver back" {
-  with_server(() => {
+  with_server([two_numbers], () => {
     _ = granted("t1", ann, dan)
     keyed = dispatcher().with_header("idempotency-key", "to-eli")
     expect keyed.put("/grants/t1/driver", `{"driver":"+14155550202"}`).status() == 200
@@ -297,7 +289,6 @@ test "a late retry with the same key doesn't bring an earlier driver back" {
 
 test "when a reopening and a new trip race for one number, only one gets it" {
   with_server(() => {
-    start(["POOL={red}"])
     _ = granted("t1", ann, dan)
     _ = end("t1")
     move_clock(25h)
@@ -309,7 +300,7 @@ test "when a reopening and a new trip race for one number, only one gets it" {
 }
 
 test "when two new drivers and an ending race, the rider is left with just the grant's driver" {
-  with_server(() => {
+  with_server([two_numbers], () => {
     first = granted("t1", ann, dan)
     (to_eli, to_bea, ended) = simulate(only: [], () => {
       tasks.all(() => change_driver("t1", eli), () => change_driver("t1", bea), () => end("t1"))
@@ -339,7 +330,7 @@ test "when two new drivers and an ending race, the rider is left with just the g
 }
 
 test "on a full disk, calls are still routed, and writes are refused until there's room" {
-  with_server(() => {
+  with_server([two_numbers], () => {
     stand_in = granted("t1", ann, dan)
     set_disk_fault(:full)
     expect ask("t2", bea, eli).status() == 507
@@ -353,7 +344,7 @@ test "on a full disk, calls are still routed, and writes are refused until there
 }
 
 test "no real number reaches dispatch or the log" {
-  with_server(() => {
+  with_server([two_numbers], () => {
     since = checkpoint()
     replies = [
       ask("t1", ann, dan),
@@ -380,7 +371,7 @@ test "no real number reaches dispatch or the log" {
 
 // A lease's key has a real number in it, and a row that can't be removed is logged.
 test "no real number reaches the log when the cleanup is stuck" {
-  with_server(() => {
+  with_server([two_numbers], () => {
     _ = granted("t1", ann, dan)
     _ = end("t1")
     since = checkpoint()
@@ -396,26 +387,29 @@ test "no real number reaches the log when the cleanup is stuck" {
 }
 
 test "nothing that dispatch passes on depends on who the driver is" {
-  two_worlds.run(with_server, worlds => {
-    // This stands for whoever is shown dispatch's replies, but wasn't told the driver's number.
-    onlooker = bearer("onlooker", dispatch_token)
-    _ = worlds.secretly_either(
-      owner: phone_system(),
-      outsiders: [onlooker],
-      () => ask("t1", ann, dan),
-      () => ask("t1", ann, eli),
-    )
+  two_worlds.run(
+    steps => with_server([two_numbers], steps),
+    worlds => {
+      // This stands for whoever is shown dispatch's replies, but wasn't told the driver's number.
+      onlooker = bearer("onlooker", dispatch_token)
+      _ = worlds.secretly_either(
+        owner: phone_system(),
+        outsiders: [onlooker],
+        () => ask("t1", ann, dan),
+        () => ask("t1", ann, eli),
+      )
 
-    stand_in = onlooker.get("/grants/t1").text_at("stand_in")
-    expect reached(ann, stand_in) is not none
-    expect refusal(onlooker.put("/grants/t1", parties(ann, bea))) == "409 grant_exists"
-    expect refusal(onlooker.post("/grants/t1/reopen", "")) == "409 trip_not_ended"
-    expect refusal(dial(onlooker, ann, stand_in)) == "403 forbidden"
-    expect onlooker.put("/grants/t1/driver", `{"driver":"+14155550102"}`).status() == 200
-    expect onlooker.post("/grants/t1/end", "").status() == 200
-    expect onlooker.post("/grants/t1/reopen", "").status() == 200
-    expect refusal(onlooker.delete("/grants/t1")) == "409 trip_ended"
-  })
+      stand_in = onlooker.get("/grants/t1").text_at("stand_in")
+      expect reached(ann, stand_in) is not none
+      expect refusal(onlooker.put("/grants/t1", parties(ann, bea))) == "409 grant_exists"
+      expect refusal(onlooker.post("/grants/t1/reopen", "")) == "409 trip_not_ended"
+      expect refusal(dial(onlooker, ann, stand_in)) == "403 forbidden"
+      expect onlooker.put("/grants/t1/driver", `{"driver":"+14155550102"}`).status() == 200
+      expect onlooker.post("/grants/t1/end", "").status() == 200
+      expect onlooker.post("/grants/t1/reopen", "").status() == 200
+      expect refusal(onlooker.delete("/grants/t1")) == "409 trip_ended"
+    },
+  )
 }
 
 test "the server won't start with a bad setting" {
@@ -426,8 +420,7 @@ test "the server won't start with a bad setting" {
 }
 
 test "even with no cooling period, a change of driver doesn't hand the old number straight over" {
-  with_server(() => {
-    start(["POOL={red}", "COOLING=0"])
+  with_server(["COOLING=0"], () => {
     _ = granted("t1", ann, dan)
     expect change_driver("t1", eli).text_at("status") == "needs_number"
     expect change_driver("t1", eli).text_at("stand_in") == red
@@ -435,7 +428,7 @@ test "even with no cooling period, a change of driver doesn't hand the old numbe
 }
 
 test "a trip's id may have slashes" {
-  with_server(() => {
+  with_server([two_numbers], () => {
     stand_in = granted("gid:%2F%2Frides%2FTrip%2F1", ann, dan)
     expect are_connected(ann, dan, stand_in)
     expect end("gid:%2F%2Frides%2FTrip%2F1").text_at("trip") == "gid://rides/Trip/1"
@@ -448,7 +441,6 @@ test "the health check needs no token" {
 
 test "a body is refused if it has an unknown field, or is over 65,536 bytes" {
   with_server(() => {
-    start(["POOL={red}"])
     with_note = json.object().put("rider", ann).put("driver", dan).put("note", "hello").finish()
     expect refusal(dispatcher().put("/grants/t1", with_note)) == "400 unknown_name"
     too_large = dispatcher().put("/grants/t1", parties(ann, dan).pad_end(65_537))
@@ -461,7 +453,7 @@ test "a body is refused if it has an unknown field, or is over 65,536 bytes" {
 }
 
 test "a call from someone who withholds their number is refused as malformed" {
-  with_server(() => {
+  with_server([two_numbers], () => {
     stand_in = granted("t1", ann, dan)
     expect refusal(dial(phone_system(), "anonymous", stand_in)) == "400 bad_request"
   })

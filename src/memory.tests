@@ -5,8 +5,8 @@ import server/scenarios {
 }
 import ./gauge { FakeGauge, Gauge, with_gauged_server }
 import ./scene {
-  Write, ann, are_connected, ask, bea, dan, eli, reopen, show, whole, are_cut_off, block,
-  change_driver, dispatcher, end, granted, large_pool, refusal, withdraw,
+  Write, ann, are_connected, are_cut_off, ask, bea, block, change_driver, dan, dispatcher, eli, end,
+  granted, large_pool, refusal, reopen, show, two_numbers, whole, withdraw,
 }
 
 with scenarios, Gauge = FakeGauge {}
@@ -20,7 +20,7 @@ table Stage | writes: List<Write> {
 }
 
 fn with_trip(stage: Stage, steps: fn()) {
-  with_gauged_server([], () => {
+  with_gauged_server([two_numbers], () => {
     for write in stage.writes { expect write.send(dispatcher()).status() < 300 }
     steps()
   })
@@ -80,7 +80,7 @@ test "new grants and reopenings are refused past 67% of memory, and endings past
 }
 
 test "a request that needs no room gets its usual answer when memory is full" {
-  with_gauged_server([], () => {
+  with_gauged_server([two_numbers], () => {
     writes: List<Write> = [:open, :end, :reopen]
     clients = writes.map(write => dispatcher().with_header("idempotency-key", write.name))
     replies = [0, 1, 2].map(i => writes[i].send(clients[i]))
@@ -112,7 +112,7 @@ test "a block can be lifted, and its driver sent again, once endings are refused
 }
 
 test "when a block races an opening and an ending for the room that's kept, only it is saved" {
-  with_gauged_server([], () => {
+  with_gauged_server([two_numbers], () => {
     stand_in = granted("t1", ann, dan)
     Gauge.set(71)
     (opened, ended, blocked) = simulate(only: [], () => {
@@ -127,7 +127,7 @@ test "when a block races an opening and an ending for the room that's kept, only
 
 test "a start loads the data a second time just if memory is short" {
   percent = each(67, 68, 80)
-  with_gauged_server([], () => {
+  with_gauged_server([two_numbers], () => {
     stand_in = granted("t1", ann, dan)
     kill()
     Gauge.set(percent)
@@ -140,7 +140,7 @@ test "a start loads the data a second time just if memory is short" {
 }
 
 test "a start that's short of memory still routes calls if the disk is full too" {
-  with_gauged_server([], () => {
+  with_gauged_server([two_numbers], () => {
     stand_in = granted("t1", ann, dan)
     kill()
     Gauge.set(71)
@@ -157,7 +157,7 @@ test "a start that's short of memory still routes calls if the disk is full too"
 
 test "whatever fails in a start that's short of memory, no grant, block or key is lost" {
   set_time_limit(120s)
-  with_gauged_server([], () => {
+  with_gauged_server([two_numbers], () => {
     keyed = dispatcher().with_header("idempotency-key", "k1")
     opened = Write.open.send(keyed)
     _ = block("b1", bea, eli)

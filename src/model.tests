@@ -2,8 +2,7 @@
 // conversation that there has ever been, and has no leases.
 import time
 import server/scenarios { Reply, checkpoint, move_clock, power_loss, send_sigterm, start, wait }
-import ./main
-import ./scene { ann, bea, blue, dan, eli, red, refusal, usual_settings }
+import ./scene { ann, bea, blue, dan, eli, red, refusal, with_server }
 
 with scenarios
 
@@ -373,7 +372,7 @@ fn Model.check_every_block(self) {
 }
 
 fn agrees_with_model(actions: [Action]) {
-  scenarios.run(main.main, settings: usual_settings + Model {}.settings(), () => {
+  with_server(Model {}.settings(), () => {
     // Starting with a busy driver lets even a few actions run the pool out.
     var model = Model {}
     model.ask(:first, :a, :c)

@@ -1,25 +1,19 @@
 // What happens when the operator changes POOL.
 import server/scenarios { send_sigterm, start, wait }
-import ./main
 import ./scene {
   ann, are_connected, are_cut_off, ask, bea, blue, change_driver, dan, eli, end,
-  expect_pool_refused, granted, reached, red, refusal, reopen, usual_settings,
+  expect_pool_refused, granted, reached, red, refusal, reopen, two_numbers, with_server,
 }
 
 with scenarios
 
-// The pool begins with one number.
-fn with_server(periods: [Text], steps: fn()) {
-  scenarios.run(main.main, settings: usual_settings + ["POOL={red}"] + periods, steps)
-}
-
 test "the server won't start with a replaced driver's number in the pool" {
-  with_server([], () => {
+  with_server(() => {
     _ = granted("t1", ann, dan)
     expect change_driver("t1", eli).text_at("status") == "needs_number"
     expect_pool_refused([red, dan], entry: 2)
 
-    start(["POOL={red},{blue}"])
+    start([two_numbers])
     changed = change_driver("t1", eli)
     expect changed.text_at("status") == "active" and changed.text_at("stand_in") == blue
     expect reached(ann, blue) == eli

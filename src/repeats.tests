@@ -2,8 +2,9 @@
 import server/scenarios { Reply, TestClient, kill, start, stored_rows }
 import ./gauge { FakeGauge, Gauge, fill_half_of_memory, with_gauged_server }
 import ./scene {
-  Write, large_pool, granted, eli, ann, ask, bea, bearer, blue, dan, dispatch_token, parties,
-  phone_system, phone_token, reached, red, refusal, show, show_block, whole,
+  Write, ann, ask, bea, bearer, blue, dan, dispatch_token, eli, granted, large_pool, parties,
+  phone_system, phone_token, reached, red, refusal, show, show_block, two_numbers, whole,
+  with_server,
 }
 
 with scenarios, Gauge = FakeGauge {}
@@ -16,7 +17,7 @@ fn keyed(token: Str, key: Str) -> TestClient {
 }
 
 test "a repeat with dispatch's other token neither withdraws a grant nor brings a stranger back" {
-  with_gauged_server(["DISPATCH_TOKENS=a:{other_token},b:{dispatch_token}"], () => {
+  with_server([two_numbers, "DISPATCH_TOKENS=a:{other_token},b:{dispatch_token}"], () => {
     mistyped = keyed(other_token, "k1").put("/grants/t1", parties(bea, dan))
     withdrawn = keyed(other_token, "k2").delete("/grants/t1")
     corrected = keyed(other_token, "k3").put("/grants/t1", parties(ann, dan))
@@ -35,21 +36,17 @@ test "a repeat with dispatch's other token neither withdraws a grant nor brings 
 
 test "the phone system can't repeat dispatch's write, whatever its token is named" {
   name = each("phones", "a", "dispatch")
-  with_gauged_server(
-    ["DISPATCH_TOKENS=a:{dispatch_token}", "PHONE_TOKENS={name}:{phone_token}"],
-    () => {
-      opened = keyed(dispatch_token, "k3").put("/grants/t1", parties(ann, dan))
-      repeat = phone_system().with_header("idempotency-key", "k3")
-      expect refusal(repeat.put("/grants/t1", parties(ann, dan))) == "403 forbidden"
-      expect reached(ann, opened.text_at("stand_in")) == dan
-      expect whole(keyed(dispatch_token, "k3").put("/grants/t1", parties(ann, dan)))
-        == whole(opened)
-    },
-  )
+  with_server(["DISPATCH_TOKENS=a:{dispatch_token}", "PHONE_TOKENS={name}:{phone_token}"], () => {
+    opened = keyed(dispatch_token, "k3").put("/grants/t1", parties(ann, dan))
+    repeat = phone_system().with_header("idempotency-key", "k3")
+    expect refusal(repeat.put("/grants/t1", parties(ann, dan))) == "403 forbidden"
+    expect reached(ann, opened.text_at("stand_in")) == dan
+    expect whole(keyed(dispatch_token, "k3").put("/grants/t1", parties(ann, dan))) == whole(opened)
+  })
 }
 
 test "a lifting that's repeated after every token was replaced leaves a later block alone" {
-  with_gauged_server(["POOL={red}", "DISPATCH_TOKENS=a:{other_token}"], () => {
+  with_server(["DISPATCH_TOKENS=a:{other_token}"], () => {
     expect keyed(other_token, "k1").put("/blocks/b1", parties(ann, dan)).status() == 201
     lifted = keyed(other_token, "k2").delete("/blocks/b1")
     expect keyed(other_token, "k3").put("/blocks/b1", parties(ann, dan)).status() == 201
@@ -89,7 +86,7 @@ test "a repeated write to a block whose reply wasn't kept is answered as showing
 }
 
 test "a refused write is run afresh when it's repeated, and its key is then taken" {
-  with_gauged_server(["POOL={red}"], () => {
+  with_server(() => {
     client = keyed(dispatch_token, "k1")
     expect refusal(client.delete("/grants/t1")) == "404 no_grant"
     _ = granted("t1", ann, dan)
@@ -103,10 +100,10 @@ test "a refused write is run afresh when it's repeated, and its key is then take
 }
 
 test "a change of driver that found no number only looks again with a new key" {
-  with_gauged_server(["POOL={red}"], () => {
+  with_server(() => {
     _ = granted("t1", ann, dan)
     expect Write.send_eli.send(keyed(dispatch_token, "k1")).text_at("status") == "needs_number"
-    start(["POOL={red},{blue}"])
+    start([two_numbers])
     expect Write.send_eli.send(keyed(dispatch_token, "k1")).text_at("status") == "needs_number"
     expect reached(ann, blue) is none
 

@@ -1,18 +1,16 @@
 // A grant is gone the moment that its retention ends, however late the cleanup removes its row.
 import tasks
 import server/scenarios { move_clock, set_disk_fault, start, stored_rows, wait }
-import ./main
 import ./scene {
-  ann, are_connected, ask, bea, change_driver, dan, eli, end, granted, reached, red, refusal,
-  dispatcher, parties, reopen, show, usual_settings, withdraw,
+  ann, are_connected, ask, bea, change_driver, dan, dispatcher, eli, end, granted, parties, reached,
+  red, refusal, reopen, show, with_server, withdraw,
 }
 
 with scenarios
 
 // t1 has just closed. The cleanup doesn't notice at once when the clock is moved.
 fn with_closed_grant(steps: fn()) {
-  settings = usual_settings + ["POOL={red}", "LINGER=0s", "RETENTION=1h", "COOLING=2h"]
-  scenarios.run(main.main, settings: settings, () => {
+  with_server(["LINGER=0s", "RETENTION=1h", "COOLING=2h"], () => {
     _ = granted("t1", ann, dan)
     _ = end("t1")
     steps()

@@ -3,13 +3,14 @@ import json
 import server/scenarios {
   Reply, TestClient, as_user, program_is_running, send_sigterm, start_command,
 }
+import ./main
 
 pub const ann = "+14155550101"  // Ann and Bea are riders.
 pub const bea = "+14155550102"
 pub const dan = "+14155550201"  // Dan and Eli are drivers.
 pub const eli = "+14155550202"
 
-pub const red = "+14155550901"  // These two are the pool.
+pub const red = "+14155550901"  // Red and blue are stand-ins.
 pub const blue = "+14155550902"
 
 pub const dispatch_token = "dispatch-token-for-tests"
@@ -18,11 +19,16 @@ pub const phone_token = "phone-system-token-for-tests"
 pub const usual_settings: List<Text> = [
   "DISPATCH_TOKENS=dispatch:{dispatch_token}",
   "PHONE_TOKENS=phones:{phone_token}",
-  "POOL={red},{blue}",
+  "POOL={red}",
 ]
 
-// Thirty numbers, which include red and blue.
+// The pool is just red, unless a scene gives another. The large one has 30, with red and blue.
+pub const two_numbers = "POOL={red},{blue}"
 pub const large_pool = "POOL={List.filled_by(30, n => "+14155550{900 + n}").join(",")}"
+
+pub fn with_server(settings: [Text] = [], steps: fn()) {
+  scenarios.run(main.main, settings: usual_settings + settings, steps)
+}
 
 pub fn bearer(name: Str, token: Str) -> TestClient {
   as_user(name).with_header("authorization", "Bearer {token}")

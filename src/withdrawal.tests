@@ -4,22 +4,16 @@ import time
 import server/scenarios {
   anonymous, checkpoint, kill, move_clock, power_loss, set_disk_fault, start, wait,
 }
-import ./main
 import ./scene {
   ann, are_connected, are_cut_off, ask, bea, block, blue, change_driver, dan, dispatcher, eli, end,
-  parties, expect_pool_refused, granted, phone_system, reached, red, refusal, reopen, show,
-  show_block, usual_settings, whole, withdraw,
+  expect_pool_refused, granted, parties, phone_system, reached, red, refusal, reopen, show,
+  show_block, two_numbers, whole, with_server, withdraw,
 }
 
 with scenarios
 
-// The pool has one number, unless the settings give another.
-fn with_server(settings: [Text], steps: fn()) {
-  scenarios.run(main.main, settings: usual_settings + ["POOL={red}"] + settings, steps)
-}
-
 test "a withdrawn grant is gone at once, even after a crash, and its id is free" {
-  with_server([], () => {
+  with_server(() => {
     _ = granted("t1", ann, dan)
     wait(1s)
     sent_at = checkpoint().at
@@ -45,7 +39,7 @@ test "a withdrawn grant is gone at once, even after a crash, and its id is free"
 }
 
 test "a withdrawal leaves other trips alone, and is refused once its own has ended" {
-  with_server([], () => {
+  with_server(() => {
     _ = granted("t1", ann, dan)
     _ = granted("t2", bea, eli)
     expect withdraw("t1").status() == 200
@@ -65,10 +59,10 @@ test "a withdrawal leaves other trips alone, and is refused once its own has end
 }
 
 test "a mistyped rider is put right by withdrawing the grant and asking again" {
-  with_server([], () => {
+  with_server(() => {
     _ = granted("t1", bea, dan)
     expect refusal(ask("t1", ann, dan)) == "409 grant_exists"
-    start([each("POOL={blue}", "POOL={red},{blue}")])
+    start([each("POOL={blue}", two_numbers)])
     expect withdraw("t1").status() == 200
     expect whole(ask("t1", ann, dan))
       == `201 {"trip":"t1","status":"active","stand_in":"` + blue + `","closes_at":null}`
@@ -78,7 +72,7 @@ test "a mistyped rider is put right by withdrawing the grant and asking again" {
 }
 
 test "a withdrawn grant's number cools for its two people, even when the pool has run out" {
-  with_server([], () => {
+  with_server(() => {
     _ = granted("t1", bea, dan)
     move_clock(1h)
     _ = withdraw("t1")
@@ -96,7 +90,7 @@ test "a withdrawn grant's number cools for its two people, even when the pool ha
 }
 
 test "the same two people get a withdrawn trip's number back, and keep it past its cooling" {
-  with_server([], () => {
+  with_server(() => {
     _ = granted("t1", ann, dan)
     _ = withdraw("t1")
     expect granted("t1", ann, dan) == red
@@ -107,7 +101,7 @@ test "the same two people get a withdrawn trip's number back, and keep it past i
 }
 
 test "a withdrawn grant's people are known just until its number has cooled" {
-  with_server([], () => {
+  with_server(() => {
     _ = granted("t1", ann, dan)
     _ = withdraw("t1")
     expect_pool_refused([red, ann], entry: 2)
@@ -118,7 +112,7 @@ test "a withdrawn grant's people are known just until its number has cooled" {
 }
 
 test "a block stays when its trip is withdrawn, and no longer lists it" {
-  with_server([], () => {
+  with_server(() => {
     _ = granted("t1", ann, dan)
     expect whole(block("t1", ann, dan)) == `201 {"block":"t1","trips":["t1"]}`
     expect show("t1").text_at("status") == "needs_number"
@@ -130,7 +124,7 @@ test "a block stays when its trip is withdrawn, and no longer lists it" {
 }
 
 test "setting the clock back doesn't bring a withdrawn grant back" {
-  with_server([], () => {
+  with_server(() => {
     _ = granted("t1", ann, dan)
     _ = withdraw("t1")
     move_clock(-2h)
@@ -139,7 +133,7 @@ test "setting the clock back doesn't bring a withdrawn grant back" {
 }
 
 test "only dispatch may withdraw a grant, and no real number reaches it or the log" {
-  with_server([], () => {
+  with_server(() => {
     since = checkpoint()
     opened = ask("a%2Fb", ann, dan)
     expect phone_system().delete("/grants/a%2Fb").status() == 403
@@ -157,7 +151,7 @@ test "only dispatch may withdraw a grant, and no real number reaches it or the l
 }
 
 test "a late retry with the same key neither brings a grant back nor withdraws a later one" {
-  with_server([], () => {
+  with_server(() => {
     opening = dispatcher().with_header("idempotency-key", "k1")
     withdrawing = dispatcher().with_header("idempotency-key", "k2")
     opened = opening.put("/grants/t1", parties(ann, dan))
@@ -183,7 +177,7 @@ test "a late retry with the same key neither brings a grant back nor withdraws a
 }
 
 test "a change of driver that's repeated with its key doesn't show a withdrawn grant" {
-  with_server(["POOL={red},{blue}"], () => {
+  with_server([two_numbers], () => {
     _ = granted("t1", ann, dan)
     keyed = dispatcher().with_header("idempotency-key", "to-eli")
     body = "\{\"driver\":\"{eli}\"}"
@@ -195,7 +189,7 @@ test "a change of driver that's repeated with its key doesn't show a withdrawn g
 }
 
 test "repeats that race a withdrawal all get its reply" {
-  with_server([], () => {
+  with_server(() => {
     _ = granted("t1", ann, dan)
     keyed = dispatcher().with_header("idempotency-key", "once")
     set_disk_fault(:slow(100ms))
@@ -205,7 +199,7 @@ test "repeats that race a withdrawal all get its reply" {
 }
 
 test "whatever fails, a withdrawal is made whole or not at all, and its retry succeeds" {
-  with_server([], () => {
+  with_server(() => {
     _ = granted("t1", ann, dan)
     keyed = dispatcher().with_header("idempotency-key", "once")
     reply = simulate(() => keyed.delete("/grants/t1"))
@@ -226,7 +220,7 @@ test "whatever fails, a withdrawal is made whole or not at all, and its retry su
 }
 
 test "when a withdrawal races an ending and a change of driver, the trip ends or is withdrawn" {
-  with_server(["POOL={red},{blue}"], () => {
+  with_server([two_numbers], () => {
     _ = granted("t1", ann, dan)
     (withdrawn, ended, changed) = simulate(only: [], () => {
       tasks.all(() => withdraw("t1"), () => end("t1"), () => change_driver("t1", eli))
