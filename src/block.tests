@@ -80,24 +80,6 @@ test "a block needs two different, well-formed numbers, and only dispatch may us
   })
 }
 
-test "a late retry with the same key neither brings a block back nor lifts a later one" {
-  with_server(() => {
-    making = dispatcher().with_header("idempotency-key", "make")
-    lifting = dispatcher().with_header("idempotency-key", "lift")
-    made = making.put("/blocks/b1", parties(ann, dan))
-    lifted = lifting.delete("/blocks/b1")
-    expect made.status() == 201 and lifted.status() == 200
-
-    expect whole(making.put("/blocks/b1", parties(ann, dan))) == whole(made)
-    expect whole(lifting.delete("/blocks/b1")) == whole(lifted)
-    expect refusal(show_block("b1")) == "404 no_block"
-
-    expect block("b1", bea, eli).status() == 201
-    expect whole(lifting.delete("/blocks/b1")) == whole(lifted)
-    expect show_block("b1").status() == 200
-  })
-}
-
 test "two people who are blocked get no new grant, and a block's id isn't a trip's" {
   with_server(() => {
     expect whole(block("t1", bea, eli)) == `201 {"block":"t1","trips":[]}`

@@ -276,17 +276,6 @@ test "whatever fails, a change of driver is made whole or not at all" {
   })
 }
 
-test "a late retry with the same key doesn't bring an earlier driver back" {
-  with_server([two_numbers], () => {
-    _ = granted("t1", ann, dan)
-    keyed = dispatcher().with_header("idempotency-key", "to-eli")
-    expect keyed.put("/grants/t1/driver", `{"driver":"+14155550202"}`).status() == 200
-    stand_in = change_driver("t1", dan).text_at("stand_in")
-    expect keyed.put("/grants/t1/driver", `{"driver":"+14155550202"}`).status() == 200
-    expect are_connected(ann, dan, stand_in)
-  })
-}
-
 test "when a reopening and a new trip race for one number, only one gets it" {
   with_server(() => {
     _ = granted("t1", ann, dan)

@@ -6,7 +6,7 @@ import server/scenarios {
 import ./gauge { FakeGauge, Gauge, with_gauged_server }
 import ./scene {
   Write, ann, are_connected, are_cut_off, ask, bea, block, change_driver, dan, dispatcher, eli, end,
-  granted, large_pool, refusal, reopen, show, two_numbers, whole, withdraw,
+  granted, keyed, large_pool, lift, refusal, reopen, show, two_numbers, whole, withdraw,
 }
 
 with scenarios, Gauge = FakeGauge {}
@@ -44,7 +44,7 @@ const room_to_keep = 7
 test "whatever another trip saves, it leaves room to cut people off" {
   set_time_limit(120s)
   write: Write = each(:open, :end, :reopen)
-  client = each(dispatcher(), dispatcher().with_header("idempotency-key", "k1"))
+  client = each(dispatcher(), keyed("k1"))
   with_trip(each(Stage.all), () => {
     stand_ins = [1, 2, 3, 4].map(n => granted("other{n}", "+4410{n}", "+4420{n}"))
     fullest = fullest_that_saves(write, client) else return
@@ -64,7 +64,7 @@ test "whatever another trip saves, it leaves room to cut people off" {
 test "new grants and reopenings are refused past 67% of memory, and endings past 70%" {
   (stage, write, fullest): (Stage, Write, Int) =
     each((:no_grant, :open, 67), (:ended, :reopen, 67), (:under_way, :end, 70))
-  client = each(dispatcher(), dispatcher().with_header("idempotency-key", "k1"))
+  client = each(dispatcher(), keyed("k1"))
   with_trip(stage, () => {
     before = stored_rows()
     for percent in [fullest + 1, 80] {
@@ -82,7 +82,7 @@ test "new grants and reopenings are refused past 67% of memory, and endings past
 test "a request that needs no room gets its usual answer when memory is full" {
   with_gauged_server([two_numbers], () => {
     writes: List<Write> = [:open, :end, :reopen]
-    clients = writes.map(write => dispatcher().with_header("idempotency-key", write.name))
+    clients = writes.map(write => keyed(write.name))
     replies = [0, 1, 2].map(i => writes[i].send(clients[i]))
     _ = block("b1", bea, eli)
 
@@ -103,9 +103,9 @@ test "a block can be lifted, and its driver sent again, once endings are refused
     Gauge.set(71)
     expect refusal(ask("t2", bea, eli)) == "507 memory" and refusal(end("t1")) == "507 memory"
 
-    lifted = Write.lift.send(dispatcher().with_header("idempotency-key", "k1"))
+    lifted = lift("b1", keyed("k1"))
     expect whole(lifted) == `200 {"block":"b1","trips":["t1"]}`
-    changed = Write.send_dan.send(dispatcher().with_header("idempotency-key", "k2"))
+    changed = change_driver("t1", dan, keyed("k2"))
     expect changed.text_at("status") == "active" and changed.text_at("stand_in") == stand_in
     expect are_connected(ann, dan, stand_in)
   })
@@ -158,8 +158,7 @@ test "a start that's short of memory still routes calls if the disk is full too"
 test "whatever fails in a start that's short of memory, no grant, block or key is lost" {
   set_time_limit(120s)
   with_gauged_server([two_numbers], () => {
-    keyed = dispatcher().with_header("idempotency-key", "k1")
-    opened = Write.open.send(keyed)
+    opened = ask("t1", ann, dan, keyed("k1"))
     _ = block("b1", bea, eli)
     kill()
     Gauge.set(71)
@@ -168,7 +167,7 @@ test "whatever fails in a start that's short of memory, no grant, block or key i
     start([])
 
     expect are_connected(ann, dan, opened.text_at("stand_in"))
-    expect whole(Write.open.send(keyed)) == whole(opened)
+    expect whole(ask("t1", ann, dan, keyed("k1"))) == whole(opened)
     expect refusal(ask("t2", bea, eli)) == "409 blocked"
     expect block("b2", ann, dan).status() == 201
   })

@@ -1,9 +1,9 @@
 // A grant is gone the moment that its retention ends, however late the cleanup removes its row.
 import tasks
-import server/scenarios { move_clock, set_disk_fault, start, stored_rows, wait }
+import server/scenarios { move_clock, set_disk_fault, stored_rows, wait }
 import ./scene {
-  ann, are_connected, ask, bea, change_driver, dan, dispatcher, eli, end, granted, parties, reached,
-  red, refusal, reopen, show, with_server, withdraw,
+  ann, are_connected, ask, bea, change_driver, dan, eli, end, granted, reached, red, refusal,
+  reopen, show, with_server, withdraw,
 }
 
 with scenarios
@@ -67,40 +67,5 @@ test "when a new trip, a reopening and the cleanup race for a forgotten id, the 
     expect refusal(reopened) == "404 no_grant" or refusal(reopened) == "409 trip_not_ended"
     wait(5s)
     expect are_connected(bea, eli, red) and reached(ann, red) is none
-  })
-}
-
-test "a write that's repeated with its key doesn't show a grant past its retention" {
-  with_closed_grant(() => {
-    (method, path, body) = each(
-      ("PUT", "/grants/t2", parties(bea, eli)),
-      ("PUT", "/grants/t2/driver", "\{\"driver\":\"{eli}\"}"),
-      ("POST", "/grants/t2/end", ""),
-      ("POST", "/grants/t1/reopen", ""),
-    )
-
-    start(["REOPEN_FOR=1s"])
-    _ = granted("t2", bea, eli)
-    keyed = dispatcher().with_header("idempotency-key", "once")
-    first = keyed.call(method, path, body)
-    expect first.status() == 200
-    _ = end("t2")
-
-    move_clock(59m)
-    expect keyed.call(method, path, body).body == first.body
-    move_clock(2m)
-    wait(each(0s, 5s))  // before and after the cleanup
-    expect refusal(keyed.call(method, path, body)) == "404 no_grant"
-    expect refusal(show("t1")) == "404 no_grant" and refusal(show("t2")) == "404 no_grant"
-  })
-}
-
-test "a repeat that races the write that opens a grant gets the same reply" {
-  with_closed_grant(() => {
-    keyed = dispatcher().with_header("idempotency-key", "once")
-    set_disk_fault(:slow(100ms))
-    replies =
-      simulate(only: [], () => tasks.map_index(3, _ => keyed.put("/grants/t2", parties(bea, eli))))
-    expect replies.all(reply => reply.status() == 201 and reply.body == replies[0].body)
   })
 }

@@ -36,14 +36,18 @@ pub fn bearer(name: Str, token: Str) -> TestClient {
 
 pub fn dispatcher() -> TestClient { bearer("dispatch", dispatch_token) }
 
+pub fn keyed(key: Str, token: Str = dispatch_token) -> TestClient {
+  bearer("dispatch", token).with_header("idempotency-key", key)
+}
+
 pub fn phone_system() -> TestClient { bearer("phones", phone_token) }
 
 pub fn parties(rider: Str, driver: Str) -> Text {
   json.object().put("rider", rider).put("driver", driver).finish()
 }
 
-pub fn ask(trip: Str, rider: Str, driver: Str) -> Reply {
-  dispatcher().put("/grants/{trip}", parties(rider, driver))
+pub fn ask(trip: Str, rider: Str, driver: Str, by: TestClient = dispatcher()) -> Reply {
+  by.put("/grants/{trip}", parties(rider, driver))
 }
 
 // Opens a grant, and returns its stand-in.
@@ -87,23 +91,25 @@ pub fn are_cut_off(rider: Str, driver: Str, stand_in: Str) -> Bool {
 
 pub fn show(trip: Str) -> Reply { dispatcher().get("/grants/{trip}") }
 
-pub fn end(trip: Str) -> Reply { dispatcher().post("/grants/{trip}/end", "") }
+pub fn end(trip: Str, by: TestClient = dispatcher()) -> Reply { by.post("/grants/{trip}/end", "") }
 
-pub fn change_driver(trip: Str, driver: Str) -> Reply {
-  dispatcher().put("/grants/{trip}/driver", json.object().put("driver", driver).finish())
+pub fn change_driver(trip: Str, driver: Str, by: TestClient = dispatcher()) -> Reply {
+  by.put("/grants/{trip}/driver", json.object().put("driver", driver).finish())
 }
 
-pub fn reopen(trip: Str) -> Reply { dispatcher().post("/grants/{trip}/reopen", "") }
+pub fn reopen(trip: Str, by: TestClient = dispatcher()) -> Reply {
+  by.post("/grants/{trip}/reopen", "")
+}
 
-pub fn withdraw(trip: Str) -> Reply { dispatcher().delete("/grants/{trip}") }
+pub fn withdraw(trip: Str, by: TestClient = dispatcher()) -> Reply { by.delete("/grants/{trip}") }
 
-pub fn block(id: Str, rider: Str, driver: Str) -> Reply {
-  dispatcher().put("/blocks/{id}", parties(rider, driver))
+pub fn block(id: Str, rider: Str, driver: Str, by: TestClient = dispatcher()) -> Reply {
+  by.put("/blocks/{id}", parties(rider, driver))
 }
 
 pub fn show_block(id: Str) -> Reply { dispatcher().get("/blocks/{id}") }
 
-pub fn lift(id: Str) -> Reply { dispatcher().delete("/blocks/{id}") }
+pub fn lift(id: Str, by: TestClient = dispatcher()) -> Reply { by.delete("/blocks/{id}") }
 
 // Every kind of write, on one trip and one block, for tests that draw them.
 pub table Write | method: Str | path: Str           | body: Text {

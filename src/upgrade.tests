@@ -2,7 +2,7 @@
 import server/scenarios { move_clock, start }
 import ./main
 import ./scene {
-  ann, are_connected, ask, bea, change_driver, dan, dispatcher, eli, large_pool, red, refusal,
+  ann, are_connected, ask, bea, change_driver, dan, eli, keyed, large_pool, lift, red, refusal,
   usual_settings, whole,
 }
 
@@ -17,8 +17,7 @@ test "an earlier build's keys and blocks still hold, and so does the number that
   scenarios.run(main.main, autostart: false, settings: usual_settings, files: saved_files, () => {
     move_clock(killed_at + 1m - Clock.now())  // A key only lasts a day.
     start([large_pool])
-    lifted = dispatcher().with_header("idempotency-key", "k1").delete("/blocks/b1")
-    expect whole(lifted) == `200 {"block":"b1","trips":["t1"]}`
+    expect whole(lift("b1", keyed("k1"))) == `200 {"block":"b1","trips":["t1"]}`
     changed = change_driver("t1", dan)
     expect changed.text_at("status") == "active" and changed.text_at("stand_in") == red
     expect are_connected(ann, dan, red)

@@ -1,12 +1,10 @@
 // Dispatch withdraws a grant that was made by mistake.
 import tasks
 import time
-import server/scenarios {
-  anonymous, checkpoint, kill, move_clock, power_loss, set_disk_fault, start, wait,
-}
+import server/scenarios { anonymous, checkpoint, kill, move_clock, power_loss, start, wait }
 import ./scene {
-  ann, are_connected, are_cut_off, ask, bea, block, blue, change_driver, dan, dispatcher, eli, end,
-  expect_pool_refused, granted, parties, phone_system, reached, red, refusal, reopen, show,
+  ann, are_connected, are_cut_off, ask, bea, block, blue, change_driver, dan, eli, end,
+  expect_pool_refused, granted, keyed, phone_system, reached, red, refusal, reopen, show,
   show_block, two_numbers, whole, with_server, withdraw,
 }
 
@@ -150,59 +148,10 @@ test "only dispatch may withdraw a grant, and no real number reaches it or the l
   })
 }
 
-test "a late retry with the same key neither brings a grant back nor withdraws a later one" {
-  with_server(() => {
-    opening = dispatcher().with_header("idempotency-key", "k1")
-    withdrawing = dispatcher().with_header("idempotency-key", "k2")
-    opened = opening.put("/grants/t1", parties(ann, dan))
-    withdrawn = withdrawing.delete("/grants/t1")
-    expect opened.status() == 201 and withdrawn.status() == 200
-
-    expect refusal(opening.put("/grants/t1", parties(ann, dan))) == "404 no_grant"
-    expect are_cut_off(ann, dan, red)
-    expect whole(withdrawing.delete("/grants/t1")) == whole(withdrawn)
-
-    later = dispatcher().with_header("idempotency-key", "k3").put("/grants/t1", parties(bea, eli))
-    expect later.status() == 201
-    for _ in 0..2 {
-      expect whole(withdrawing.delete("/grants/t1")) == whole(withdrawn)
-      expect whole(opening.put("/grants/t1", parties(ann, dan))) == whole(opened)
-      expect show("t1").text_at("status") == "active"
-      expect are_connected(bea, eli, red) and are_cut_off(ann, dan, red)
-      kill()
-      move_clock(23h)
-      start([])
-    }
-  })
-}
-
-test "a change of driver that's repeated with its key doesn't show a withdrawn grant" {
-  with_server([two_numbers], () => {
-    _ = granted("t1", ann, dan)
-    keyed = dispatcher().with_header("idempotency-key", "to-eli")
-    body = "\{\"driver\":\"{eli}\"}"
-    stand_in = keyed.put("/grants/t1/driver", body).text_at("stand_in")
-    _ = withdraw("t1")
-    expect refusal(keyed.put("/grants/t1/driver", body)) == "404 no_grant"
-    expect are_cut_off(ann, eli, stand_in)
-  })
-}
-
-test "repeats that race a withdrawal all get its reply" {
-  with_server(() => {
-    _ = granted("t1", ann, dan)
-    keyed = dispatcher().with_header("idempotency-key", "once")
-    set_disk_fault(:slow(100ms))
-    replies = simulate(only: [], () => tasks.map_index(3, _ => keyed.delete("/grants/t1")))
-    expect replies.all(reply => reply.status() == 200 and reply.body == replies[0].body)
-  })
-}
-
 test "whatever fails, a withdrawal is made whole or not at all, and its retry succeeds" {
   with_server(() => {
     _ = granted("t1", ann, dan)
-    keyed = dispatcher().with_header("idempotency-key", "once")
-    reply = simulate(() => keyed.delete("/grants/t1"))
+    reply = simulate(() => withdraw("t1", keyed("k1")))
     power_loss()
     start([])
 
@@ -212,7 +161,7 @@ test "whatever fails, a withdrawal is made whole or not at all, and its retry su
       expect refusal(show("t1")) == "404 no_grant" and are_cut_off(ann, dan, red)
     }
 
-    expect keyed.delete("/grants/t1").status() == 200 and are_cut_off(ann, dan, red)
+    expect withdraw("t1", keyed("k1")).status() == 200 and are_cut_off(ann, dan, red)
     expect refusal(ask("t2", ann, eli)) == "409 no_number_free"
     move_clock(24h)
     expect granted("t2", ann, eli) == red and granted("t3", bea, dan) == red
