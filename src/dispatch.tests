@@ -1,7 +1,9 @@
 // Draws the ids of trips and blocks, since dispatch chooses them and they have to get through a
 // path.
 import server/scenarios
-import ./scene { ann, are_connected, bea, dan, eli, refusal, two_numbers, with_server }
+import ./scene {
+  ann, are_connected, bea, dan, eli, end, granted, refusal, two_numbers, with_server,
+}
 
 with scenarios
 
@@ -88,4 +90,12 @@ test "each route refuses a trip's id that isn't allowed" {
   check_id(
     each("..", "a/./b", ".\\;", "a;..", "a\tb", "\u{FFFD}", "/".repeat(201), "x".repeat(4084))
   )
+}
+
+test "a trip's id may have slashes" {
+  with_server([two_numbers], () => {
+    stand_in = granted("gid:%2F%2Frides%2FTrip%2F1", ann, dan)
+    expect are_connected(ann, dan, stand_in)
+    expect end("gid:%2F%2Frides%2FTrip%2F1").text_at("trip") == "gid://rides/Trip/1"
+  })
 }

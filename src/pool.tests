@@ -82,3 +82,13 @@ test "a number that a reopening leaves once it has closed cools from the closing
     expect granted("t2", ann, eli) == red
   })
 }
+
+test "a number that leaves the pool keeps its conversations, and gets no new ones" {
+  with_server(() => {
+    _ = granted("t1", ann, dan)
+    start(["POOL={blue}"])
+    expect are_connected(ann, dan, red)
+    expect granted("t2", bea, eli) == blue
+    expect refusal(ask("t3", bea, eli)) == "409 no_number_free"
+  })
+}

@@ -2,8 +2,8 @@
 import tasks
 import server/scenarios { move_clock, set_disk_fault, stored_rows, wait }
 import ./scene {
-  ann, are_connected, ask, bea, change_driver, dan, eli, end, granted, reached, red, refusal,
-  reopen, show, with_server, withdraw,
+  ann, are_connected, ask, bea, change_driver, dan, eli, end, granted, move_clock_and_clean_up,
+  reached, red, refusal, reopen, show, two_numbers, with_server, withdraw,
 }
 
 with scenarios
@@ -67,5 +67,20 @@ test "when a new trip, a reopening and the cleanup race for a forgotten id, the 
     expect refusal(reopened) == "404 no_grant" or refusal(reopened) == "409 trip_not_ended"
     wait(5s)
     expect are_connected(bea, eli, red) and reached(ann, red) is none
+  })
+}
+
+test "leases are forgotten once they've cooled, and a grant 90 days after it closes" {
+  with_server([two_numbers], () => {
+    _ = granted("t1", ann, dan)
+    stand_in = granted("t2", bea, eli)
+    _ = end("t1")
+    move_clock_and_clean_up(24h)
+    expect stored_rows("leases").size == 4
+    move_clock_and_clean_up(24h * 89)
+    expect stored_rows("leases").size == 2 and stored_rows("grants").size == 2
+    move_clock_and_clean_up(10m)
+    expect refusal(reopen("t1")) == "404 no_grant"
+    expect are_connected(bea, eli, stand_in)
   })
 }

@@ -1,7 +1,7 @@
 // What the scenes share. A scene runs the real server on a simulated network, disk and clock.
 import json
 import server/scenarios {
-  Reply, TestClient, as_user, program_is_running, send_sigterm, start_command,
+  Reply, TestClient, as_user, move_clock, program_is_running, send_sigterm, start_command, wait,
 }
 import ./main
 
@@ -125,6 +125,12 @@ pub table Write | method: Str | path: Str           | body: Text {
 }
 
 pub fn Write.send(self, client: TestClient) -> Reply { client.call(@method, @path, @body) }
+
+// The cleanup doesn't notice at once when the clock is moved.
+pub fn move_clock_and_clean_up(time: Duration) {
+  move_clock(time)
+  wait(5s)
+}
 
 // Stops the server, and checks that it won't start with this pool because of that entry.
 pub fn expect_pool_refused(pool: [Text], entry: Int) {

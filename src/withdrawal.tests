@@ -4,8 +4,8 @@ import time
 import server/scenarios { anonymous, checkpoint, kill, move_clock, power_loss, start, wait }
 import ./scene {
   ann, are_connected, are_cut_off, ask, bea, block, blue, change_driver, dan, eli, end,
-  expect_pool_refused, granted, keyed, phone_system, reached, red, refusal, reopen, show,
-  show_block, two_numbers, whole, with_server, withdraw,
+  expect_pool_refused, granted, keyed, move_clock_and_clean_up, phone_system, reached, red, refusal,
+  reopen, show, show_block, two_numbers, whole, with_server, withdraw,
 }
 
 with scenarios
@@ -92,8 +92,7 @@ test "the same two people get a withdrawn trip's number back, and keep it past i
     _ = granted("t1", ann, dan)
     _ = withdraw("t1")
     expect granted("t1", ann, dan) == red
-    move_clock(25h)
-    wait(5s)  // for the cleanup to notice
+    move_clock_and_clean_up(25h)
     expect are_connected(ann, dan, red)
   })
 }
