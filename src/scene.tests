@@ -46,6 +46,8 @@ pub fn parties(rider: Str, driver: Str) -> Text {
   json.object().put("rider", rider).put("driver", driver).finish()
 }
 
+pub fn new_driver(driver: Str) -> Text { json.object().put("driver", driver).finish() }
+
 pub fn ask(trip: Str, rider: Str, driver: Str, by: TestClient = dispatcher()) -> Reply {
   by.put("/grants/{trip}", parties(rider, driver))
 }
@@ -94,7 +96,7 @@ pub fn show(trip: Str) -> Reply { dispatcher().get("/grants/{trip}") }
 pub fn end(trip: Str, by: TestClient = dispatcher()) -> Reply { by.post("/grants/{trip}/end", "") }
 
 pub fn change_driver(trip: Str, driver: Str, by: TestClient = dispatcher()) -> Reply {
-  by.put("/grants/{trip}/driver", json.object().put("driver", driver).finish())
+  by.put("/grants/{trip}/driver", new_driver(driver))
 }
 
 pub fn reopen(trip: Str, by: TestClient = dispatcher()) -> Reply {
@@ -115,8 +117,8 @@ pub fn lift(id: Str, by: TestClient = dispatcher()) -> Reply { by.delete("/block
 pub table Write | method: Str | path: Str           | body: Text {
   open          | "PUT"       | "/grants/t1"        | parties(ann, dan)
   open_for_bea  | "PUT"       | "/grants/t1"        | parties(bea, dan)
-  send_dan      | "PUT"       | "/grants/t1/driver" | "\{\"driver\":\"{dan}\"}"
-  send_eli      | "PUT"       | "/grants/t1/driver" | "\{\"driver\":\"{eli}\"}"
+  send_dan      | "PUT"       | "/grants/t1/driver" | new_driver(dan)
+  send_eli      | "PUT"       | "/grants/t1/driver" | new_driver(eli)
   end           | "POST"      | "/grants/t1/end"    | ""
   reopen        | "POST"      | "/grants/t1/reopen" | ""
   withdraw      | "DELETE"    | "/grants/t1"        | ""

@@ -2,7 +2,8 @@
 // path.
 import server/scenarios
 import ./scene {
-  ann, are_connected, bea, dan, eli, end, granted, refusal, two_numbers, with_server,
+  ann, are_connected, bea, dan, dispatcher, eli, end, granted, new_driver, parties, refusal, show,
+  two_numbers, with_server,
 }
 
 with scenarios
@@ -43,37 +44,40 @@ fn expected_refusal(id: Str) -> Str? {
   if id.size > 200 { "404 not_found" } else { none }
 }
 
+const fay = "+14155550203"  // a third driver
+
+// A request to each of dispatch's routes, in an order in which they all succeed.
+table Request     | method: Str | under: Str | action: Str | body: Text        | status: Int {
+  open_by_mistake | "PUT"       | "grants"   | ""          | parties(bea, fay) | 201
+  withdraw        | "DELETE"    | "grants"   | ""          | ""                | 200
+  open            | "PUT"       | "grants"   | ""          | parties(ann, dan) | 201
+  change_driver   | "PUT"       | "grants"   | "/driver"   | new_driver(eli)   | 200
+  end             | "POST"      | "grants"   | "/end"      | ""                | 200
+  reopen          | "POST"      | "grants"   | "/reopen"   | ""                | 200
+  show            | "GET"       | "grants"   | ""          | ""                | 200
+  block           | "PUT"       | "blocks"   | ""          | parties(ann, dan) | 201
+  show_block      | "GET"       | "blocks"   | ""          | ""                | 200
+  lift            | "DELETE"    | "blocks"   | ""          | ""                | 200
+}
+
+fn Request.check(self, id: Str) {
+  path = "/{@under}/{id.percent_encode()}{@action}"
+  reply = dispatcher().call(@method, path, @body)
+  if expected_refusal(id) is some(expected) {
+    // The library checks a path's length first.
+    expect refusal(reply) == if path.size > 4096 { "414 long_address" } else { expected }
+  } else {
+    expect reply.status() == @status
+    expect reply.text_at(if @under == "grants" { "trip" } else { "block" }) == id
+  }
+}
+
 fn check_id(id: Str) {
   with_server([two_numbers], () => {
-    trip = id.percent_encode()
-    replies = [
-      scene.ask(trip, bea, "+14155550203"),
-      scene.withdraw(trip),
-      scene.ask(trip, ann, dan),
-      scene.change_driver(trip, eli),
-      scene.end(trip),
-      scene.reopen(trip),
-      scene.show(trip),
-      scene.block(trip, ann, dan),
-      scene.show_block(trip),
-      scene.lift(trip),
-    ]
-
-    if expected_refusal(id) is some(expected) {
-      for i, action in ["", "", "", "/driver", "/end", "/reopen", "", "", "", ""] {
-        // The library checks a path's length first. A block's is as long as its trip's.
-        is_too_long = "/grants/{trip}{action}".size > 4096
-        expect refusal(replies[i]) == if is_too_long { "414 long_address" } else { expected }
-      }
-
-      return
+    for request in Request.all { request.check(id) }
+    if expected_refusal(id) is none {
+      expect are_connected(ann, eli, show(id.percent_encode()).text_at("stand_in"))
     }
-
-    expect replies.map(reply => reply.status())
-      == [201, 200, 201, 200, 200, 200, 200, 201, 200, 200]
-    for reply in replies[..7] { expect reply.text_at("trip") == id }
-    for reply in replies[7..] { expect reply.text_at("block") == id }
-    expect are_connected(ann, eli, replies[6].text_at("stand_in"))
   })
 }
 
