@@ -87,8 +87,9 @@ pub fn open_grant(
   var grant = grant_between(rider, driver)
   if policy.lends(rider) or policy.lends(driver) { fail Refusal.party_is_stand_in }
   if state.are_blocked(rider, driver) { fail Refusal.blocked }
-  grant.stand_in = pick(state, policy.pool, trip, grant, now) else fail Refusal.no_number_free
-  save(edit state, policy, trip, grant)
+  stand_in = pick(state, policy.pool, trip, grant, now) else fail Refusal.no_number_free
+  grant.give(stand_in)
+  put_with_leases(edit state, policy, trip, grant)
   grant
 }
 
@@ -157,7 +158,7 @@ pub fn change_driver(
 
   if pick(state, policy.pool, trip, grant, now) is some(stand_in) { grant.give(stand_in) }
   lease_to_both(edit state, trip, current, free_at: now + policy.cooling)
-  save(edit state, policy, trip, grant)
+  put_with_leases(edit state, policy, trip, grant)
   grant
 }
 
@@ -186,7 +187,7 @@ pub fn end_trip(edit state: State, policy: Policy, trip: TripId, now: Moment) ->
   if grant.ending is not none { return grant }
 
   grant.ending = ending_at(policy, now + policy.linger, is_reopened: false)
-  save(edit state, policy, trip, grant)
+  put_with_leases(edit state, policy, trip, grant)
   grant
 }
 
@@ -233,13 +234,13 @@ pub fn reopen(edit state: State, policy: Policy, trip: TripId, now: Moment) -> G
   grant.give(stand_in)
   closes_at = max(ending.closes_at, now + policy.reopen_for)
   grant.ending = ending_at(policy, closes_at, is_reopened: true)
-  save(edit state, policy, trip, grant)
+  put_with_leases(edit state, policy, trip, grant)
   grant
 }
 
-// Removes the grant of a trip that hasn't ended, and returns it as closed. Its two people may have
-// used its stand-in, so for them that cools as it would after any other grant.
-pub fn withdraw(edit state: State, policy: Policy, trip: TripId, now: Moment) -> Grant {
+// Removes the grant of a trip that hasn't ended. Its two people may have used its stand-in, so for
+// them that cools as it would after any other grant.
+pub fn withdraw(edit state: State, policy: Policy, trip: TripId, now: Moment) {
   claim changes_only(old state, state, trip)
   claim if succeeds { state.grants.row(trip) is none } else { identical(state, old state) }
   claim if (old state).kept_grant(trip, now) is some(was) {
@@ -268,13 +269,11 @@ pub fn withdraw(edit state: State, policy: Policy, trip: TripId, now: Moment) ->
     }
   }
 
-  var grant = state.grant(trip, now) else fail Refusal.no_grant
+  grant = state.grant(trip, now) else fail Refusal.no_grant
   if grant.ending is not none { fail Refusal.trip_ended }
 
   end_leases(edit state, trip, grant, free_at: now + policy.cooling)
   state.grants.remove(trip)
-  grant.ending = Ending { closes_at: now, forget_at: now, is_reopened: false }
-  grant
 }
 
 // Cuts off every open grant between the two. Asking again for the same two changes nothing, so that
@@ -355,7 +354,7 @@ fn cut_off(edit state: State, policy: Policy, trip: TripId, now: Moment) {
   if grant.ending is some(ending) {
     grant.ending = ending_at(policy, now, ending.is_reopened)
   } else {
-    grant.taken_by_block = grant.stand_in.take()
+    grant.lose_number_to_block()
   }
 
   state.grants.put(trip, grant)
@@ -509,8 +508,8 @@ fn may_take(current: Lease?, trip: TripId, other: RealNumber, now: Moment) -> Bo
   held.has_cooled(now) or held.is_for(trip, other)
 }
 
-// Saves a grant along with each party's lease on its stand-in.
-fn save(edit state: State, policy: Policy, trip: TripId, grant: Grant) {
+// Stores a grant along with each party's lease on its stand-in.
+fn put_with_leases(edit state: State, policy: Policy, trip: TripId, grant: Grant) {
   state.grants.put(trip, grant)
   free_at = grant.ending.map(ending => ending.closes_at + policy.cooling)
   lease_to_both(edit state, trip, grant, free_at)

@@ -36,11 +36,18 @@ pub fn Grant.last_stand_in(self) -> StandIn? {
   @stand_in else @taken_by_block
 }
 
+// Only this and `lose_number_to_block` change a grant's two number fields, so they stay in step.
 pub fn Grant.give(edit self, stand_in: StandIn) {
   require hides(stand_in, @rider, @driver)
 
   @stand_in = stand_in
   @taken_by_block = none
+}
+
+pub fn Grant.lose_number_to_block(edit self) {
+  require @stand_in is not none
+
+  @taken_by_block = @stand_in.take()
 }
 
 pub fn Grant.is_open(self, now: Moment) -> Bool {
@@ -73,4 +80,8 @@ pub View is Json { writes_null = true }
 pub fn Grant.view(self, trip: TripId, now: Moment) -> View {
   stand_in = if @is_open(now) { @stand_in } else { none }
   View { trip, status: @status(now), stand_in, closes_at: @ending?.closes_at }
+}
+
+pub fn View.of_withdrawal(trip: TripId, now: Moment) -> View {
+  View { trip, status: :closed, stand_in: none, closes_at: now }
 }

@@ -49,17 +49,22 @@ pub fn carry_out(
       or exchange.withdraw failed)
 
   status: http.Success = if state.grant(trip, now) is not none { 200 } else { 201 }
-  grant = match command {
-    :open_grant(rider, driver) => exchange.open_grant(edit state, policy, trip, rider, driver, now)
-    :change_driver(driver) => exchange.change_driver(edit state, policy, trip, driver, now)
-    :end_trip => exchange.end_trip(edit state, policy, trip, now)
-    :reopen => exchange.reopen(edit state, policy, trip, now)
-    :withdraw => exchange.withdraw(edit state, policy, trip, now)
+  view = match command {
+    :open_grant(rider, driver) =>
+      exchange.open_grant(edit state, policy, trip, rider, driver, now).view(trip, now)
+    :change_driver(driver) =>
+      exchange.change_driver(edit state, policy, trip, driver, now).view(trip, now)
+    :end_trip => exchange.end_trip(edit state, policy, trip, now).view(trip, now)
+    :reopen => exchange.reopen(edit state, policy, trip, now).view(trip, now)
+    :withdraw => {
+      exchange.withdraw(edit state, policy, trip, now)
+      View.of_withdrawal(trip, now)
+    }
   } catch refusal {
     fail refused(refusal)
   }
 
-  http.json_of(status, grant.view(trip, now))
+  http.json_of(status, view)
 }
 
 pub fn show(state: State, trip: TripId, now: Moment) -> Response {
