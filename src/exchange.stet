@@ -144,6 +144,15 @@ pub fn change_driver(
     }
   }
 
+  // The new driver isn't handed that number, even if there's no cooling period.
+  claim if succeeds
+      and (old state).is_valid(now, 0s)
+      and (old state).grants.row(trip) is some(was)
+      and was.driver != driver
+      and was.stand_in is some(number) {
+    result.stand_in != number
+  }
+
   current = state.grant(trip, now) else fail Refusal.no_grant
   if current.ending is not none { fail Refusal.trip_ended }
 
@@ -156,8 +165,12 @@ pub fn change_driver(
     grant = current
   }
 
+  // Pick before the old leases end, since with no cooling period their number is then free at once.
   if pick(state, policy.pool, trip, grant, now) is some(stand_in) { grant.give(stand_in) }
-  lease_to_both(edit state, trip, current, free_at: now + policy.cooling)
+
+  // A trip that's under way never loses its leases, so `end_leases` would do the same here. But
+  // overwriting them is what proves that the old driver is cut off whatever was stored before.
+  overwrite_leases(edit state, trip, current, free_at: now + policy.cooling)
   put_with_leases(edit state, policy, trip, grant)
   grant
 }
@@ -391,19 +404,6 @@ pub fn lift_block(edit state: State, id: BlockId) -> Block {
   block
 }
 
-fn end_leases(edit state: State, trip: TripId, grant: Grant, free_at: Moment) {
-  stand_in = grant.stand_in else return
-  end_lease(edit state, grant.rider, stand_in, Lease { trip, callee: grant.driver, free_at })
-  end_lease(edit state, grant.driver, stand_in, Lease { trip, callee: grant.rider, free_at })
-}
-
-// If the clock is set back, a grant can look open after a party's lease has gone to another.
-fn end_lease(edit state: State, caller: RealNumber, stand_in: StandIn, take ended: Lease) {
-  if state.lease(caller, stand_in) is some(held) and held.is_for(ended.trip, ended.callee) {
-    state.put_lease(caller, stand_in, ended)
-  }
-}
-
 fn ending_at(policy: Policy, closes_at: Moment, is_reopened: Bool) -> Ending {
   Ending { closes_at, forget_at: closes_at + policy.retention, is_reopened }
 }
@@ -412,6 +412,56 @@ fn ending_at(policy: Policy, closes_at: Moment, is_reopened: Bool) -> Ending {
 fn grant_between(rider: RealNumber, driver: RealNumber) -> Grant {
   if rider == driver { fail Refusal.same_person }
   Grant { rider, driver }
+}
+
+// Prefers the number that the grant last had, since that's in both parties' call histories.
+fn pick(state: State, pool: [StandIn], trip: TripId, grant: Grant, now: Moment) -> StandIn? {
+  if grant.last_stand_in() is some(last)
+      and pool.has(last)
+      and suits(state, trip, grant, last, now) {
+    return last
+  }
+
+  pool.first_where(stand_in => suits(state, trip, grant, stand_in, now))
+}
+
+fn suits(state: State, trip: TripId, grant: Grant, stand_in: StandIn, now: Moment) -> Bool {
+  hides(stand_in, grant.rider, grant.driver)
+    and may_take(state.lease(grant.rider, stand_in), trip, grant.driver, now)
+    and may_take(state.lease(grant.driver, stand_in), trip, grant.rider, now)
+}
+
+fn may_take(current: Lease?, trip: TripId, other: RealNumber, now: Moment) -> Bool {
+  held = current else return true
+  held.has_cooled(now) or held.is_for(trip, other)
+}
+
+// Stores a grant along with each party's lease on its stand-in.
+fn put_with_leases(edit state: State, policy: Policy, trip: TripId, grant: Grant) {
+  state.grants.put(trip, grant)
+  free_at = grant.ending.map(ending => ending.closes_at + policy.cooling)
+  overwrite_leases(edit state, trip, grant, free_at)
+}
+
+// Gives each party a lease on the grant's stand-in, in place of any that they had on it.
+fn overwrite_leases(edit state: State, trip: TripId, grant: Grant, free_at: Moment?) {
+  stand_in = grant.stand_in else return
+  state.put_lease(grant.rider, stand_in, Lease { trip, callee: grant.driver, free_at })
+  state.put_lease(grant.driver, stand_in, Lease { trip, callee: grant.rider, free_at })
+}
+
+// Ends the grant's own leases, and never another conversation's. If the clock is set back, an ended
+// trip's grant can look open after a party's lease has gone to another.
+fn end_leases(edit state: State, trip: TripId, grant: Grant, free_at: Moment) {
+  stand_in = grant.stand_in else return
+  end_lease(edit state, grant.rider, stand_in, Lease { trip, callee: grant.driver, free_at })
+  end_lease(edit state, grant.driver, stand_in, Lease { trip, callee: grant.rider, free_at })
+}
+
+fn end_lease(edit state: State, caller: RealNumber, stand_in: StandIn, take ended: Lease) {
+  if state.lease(caller, stand_in) is some(held) and held.is_for(ended.trip, ended.callee) {
+    state.put_lease(caller, stand_in, ended)
+  }
 }
 
 // No other trip's grant has changed, and no block.
@@ -484,39 +534,4 @@ spec fn has_run_out(
       or is_busy(state.lease(driver, stand_in), trip, rider, now)
       or not hides(stand_in, rider, driver)
   }
-}
-
-// Prefers the number that the grant last had, since that's in both parties' call histories.
-fn pick(state: State, pool: [StandIn], trip: TripId, grant: Grant, now: Moment) -> StandIn? {
-  if grant.last_stand_in() is some(last)
-      and pool.has(last)
-      and suits(state, trip, grant, last, now) {
-    return last
-  }
-
-  pool.first_where(stand_in => suits(state, trip, grant, stand_in, now))
-}
-
-fn suits(state: State, trip: TripId, grant: Grant, stand_in: StandIn, now: Moment) -> Bool {
-  hides(stand_in, grant.rider, grant.driver)
-    and may_take(state.lease(grant.rider, stand_in), trip, grant.driver, now)
-    and may_take(state.lease(grant.driver, stand_in), trip, grant.rider, now)
-}
-
-fn may_take(current: Lease?, trip: TripId, other: RealNumber, now: Moment) -> Bool {
-  held = current else return true
-  held.has_cooled(now) or held.is_for(trip, other)
-}
-
-// Stores a grant along with each party's lease on its stand-in.
-fn put_with_leases(edit state: State, policy: Policy, trip: TripId, grant: Grant) {
-  state.grants.put(trip, grant)
-  free_at = grant.ending.map(ending => ending.closes_at + policy.cooling)
-  lease_to_both(edit state, trip, grant, free_at)
-}
-
-fn lease_to_both(edit state: State, trip: TripId, grant: Grant, free_at: Moment?) {
-  stand_in = grant.stand_in else return
-  state.put_lease(grant.rider, stand_in, Lease { trip, callee: grant.driver, free_at })
-  state.put_lease(grant.driver, stand_in, Lease { trip, callee: grant.rider, free_at })
 }
