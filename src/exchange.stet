@@ -30,7 +30,7 @@ pub fn callee(state: State, caller: RealNumber, stand_in: StandIn, now: Moment) 
         or (through.driver == caller and through.rider == person))
   }
 
-  claim if result is some(person) { not state.has_block(caller, person) }
+  claim if result is some(person) { not state.has_block_between(caller, person) }
 
   held = try state.lease(caller, stand_in)
   grant = try state.grants.get(held.trip)
@@ -67,7 +67,7 @@ pub fn open_grant(
     fails :same_person
   } else if is_in_pool(rider, policy.pool) or is_in_pool(driver, policy.pool) {
     fails :party_is_stand_in
-  } else if (old state).has_block(rider, driver) {
+  } else if (old state).has_block_between(rider, driver) {
     fails :blocked
   } else if succeeds {
     result.rider == rider
@@ -114,7 +114,7 @@ pub fn change_driver(
       fails :same_person
     } else if driver != was.driver and is_in_pool(driver, policy.pool) {
       fails :party_is_stand_in
-    } else if (old state).has_block(was.rider, driver) {
+    } else if (old state).has_block_between(was.rider, driver) {
       fails :blocked
     } else if driver == was.driver and was.stand_in is not none {
       succeeds and identical(state, old state)
@@ -212,7 +212,7 @@ pub fn reopen(edit state: State, policy: Policy, trip: TripId, now: Moment) -> G
   // A valid request is only refused if the two are blocked, or the pool has run out.
   claim if (old state).kept_grant(trip, now) is some(was) {
     if was.ending is some(ended) {
-      if (old state).has_block(was.rider, was.driver) {
+      if (old state).has_block_between(was.rider, was.driver) {
         fails :blocked
       } else if succeeds {
         result.rider == was.rider

@@ -70,7 +70,7 @@ pub fn State.trips_under_way(self, block: Block) -> List<Text> {
 }
 
 pub fn State.are_blocked(self, one: RealNumber, other: RealNumber) -> Bool {
-  claim result == @has_block(one, other)
+  claim result == @has_block_between(one, other)
 
   @blocks.count_by(it => it.people, one.pair_key(other)) > 0
 }

@@ -47,7 +47,7 @@ pub State is saved_state.Stored {
         if before.kept_grant(trip, tx.now) is some(was)
             and after.grants.row(trip) is some(grant)
             and is_cut_short(was, grant) {
-          after.has_block(was.rider, was.driver)
+          after.has_block_between(was.rider, was.driver)
         }
       }
 

@@ -5,7 +5,7 @@ pub spec fn State.is_trip_of(self, trip: Text, one: RealNumber, other: RealNumbe
   @grants.row(trip) is some(grant) and is_same_pair(grant.rider, grant.driver, one, other)
 }
 
-pub spec fn State.has_block(self, one: RealNumber, other: RealNumber) -> Bool {
+pub spec fn State.has_block_between(self, one: RealNumber, other: RealNumber) -> Bool {
   any id: Text {
     @blocks.row(id) is some(block) and is_same_pair(block.one, block.other, one, other)
   }
@@ -34,7 +34,7 @@ pub spec fn State.is_valid(self, now: Moment, cooling: Period) -> Bool {
         and grant.stand_in is some(stand_in) {
       backs(@lease(grant.rider, stand_in), trip, grant, grant.driver, cooling)
         and backs(@lease(grant.driver, stand_in), trip, grant, grant.rider, cooling)
-        and not @has_block(grant.rider, grant.driver)
+        and not @has_block_between(grant.rider, grant.driver)
     }
   }
 }
