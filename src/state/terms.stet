@@ -54,12 +54,15 @@ spec fn backs(
 
 pub spec fn State.is_new(self) -> Bool { identical(self, State {}) }
 
+// The lease is in use or cooling for some other conversation than the one with `other` on this
+// trip.
 pub spec fn is_busy(found: Lease?, trip: Text, other: RealNumber, now: Moment) -> Bool {
   found is some(held)
     and (held.trip != trip or held.callee != other)
     and not (held.free_at is some(time) and time <= now)
 }
 
+// The grant that this lease was made for, if it still has the same two people and the same number.
 pub spec fn State.grant_using(self, caller: RealNumber, stand_in: StandIn, held: Lease) -> Grant? {
   grant = @grants.row(held.trip) else return none
   is_between = (grant.rider == caller and grant.driver == held.callee)
