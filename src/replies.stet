@@ -6,7 +6,7 @@ import ./exchange { Refusal }
 import ./grant { TripId, View }
 import ./numbers { RealNumber }
 import ./policy { Policy }
-import ./state { State }
+import ./state { State, keeps_numbers_reserved, leases_end_on_time }
 
 pub type Command =
   | open_grant(rider: RealNumber, driver: RealNumber)
@@ -47,6 +47,10 @@ pub fn carry_out(
       or exchange.end_trip failed
       or exchange.reopen failed
       or exchange.withdraw failed)
+
+  // The store's two hardest rules are much quicker to prove here, a command at a time.
+  claim keeps_numbers_reserved(old state, state, now, policy.cooling) by { cases command }
+  claim leases_end_on_time(old state, state, now, policy.cooling) by { cases command }
 
   status: http.Success = if state.grant(trip, now) is not none { 200 } else { 201 }
   view = match command {

@@ -69,7 +69,12 @@ spec fn never_tries_early_reuse(before: State, now: Moment, all_cool: Bool) -> B
 
 // No change takes an open grant's number away, or cuts a cooling period short. `least` allows for
 // older rows that were saved under a shorter one.
-spec fn keeps_numbers_reserved(before: State, after: State, now: Moment, cooling: Period) -> Bool {
+pub spec fn keeps_numbers_reserved(
+  before: State,
+  after: State,
+  now: Moment,
+  cooling: Period,
+) -> Bool {
   every least: Period {
     if least <= cooling { may_follow(before, after, now, least) }
   }
@@ -139,7 +144,7 @@ spec fn State.has_no_idle_lease(self) -> Bool {
 
 pub proof fn starts_with_no_idle_lease() { claim State {}.has_no_idle_lease() }
 
-spec fn leases_end_on_time(before: State, after: State, now: Moment, cooling: Period) -> Bool {
+pub spec fn leases_end_on_time(before: State, after: State, now: Moment, cooling: Period) -> Bool {
   every caller: RealNumber, stand_in: StandIn {
     ends_on_time(before, after, caller, stand_in, now, cooling)
   }
