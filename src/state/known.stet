@@ -58,8 +58,9 @@ fn named_among<Row: Pair + Copy + Owned, By: store.Indexes<Text, Row>>(
       }
     }
 
-    if row.value().is_forgotten(now) { continue }
-    (one, other) = row.value().people()
+    pair = row.value()
+    if pair.is_forgotten(now) { continue }
+    (one, other) = pair.people()
     if people.has(one) { named.add(one) }
     if people.has(other) { named.add(other) }
   }
